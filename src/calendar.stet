@@ -1,0 +1,65 @@
+// The office's business days.
+import time
+
+// A day, counted from Thursday, January 1, 1970.
+pub type Day = time.DayNumber
+
+// The days from `first` through `last`, including both.
+pub data Period { first: Day, last: Day } where first <= last
+
+pub spec fn Period.covers(self, day: Int) -> Bool { @first <= day <= @last }
+
+// Day 2 was a Saturday, and day 3 a Sunday.
+pub spec fn is_weekend(day: Int) -> Bool { day.floor_mod(7) == 2 or day.floor_mod(7) == 3 }
+
+// A holiday that falls on a weekend, or is listed again, isn't kept, so that subtracting the
+// holidays from the weekdays takes no day away twice.
+pub type Calendar { holidays: List<Day> }
+  claim @holidays.strictly_sorted((a, b) => a < b)
+  claim every holiday in @holidays { not is_weekend(holiday) }
+
+pub spec fn Calendar.is_business_day(self, day: Int) -> Bool {
+  not is_weekend(day) and every holiday in @holidays { holiday != day }
+}
+
+pub fn Calendar.new(listed: [Day]) -> Calendar {
+  claim every day: Day {
+    result.is_business_day(day) == (not is_weekend(day) and not listed.has(day))
+  }
+
+  var holidays = listed.filter(day => days_since_monday(day) < 5).sorted()
+  holidays.dedup()
+  Calendar { holidays }
+}
+
+// Counts the business days that come after `start`, up to and including `end`.
+pub fn Calendar.business_days(self, start: Day, end: Day) -> Int {
+  require start <= end
+  claim result == range_list(start + 1, end + 1).count(day => @is_business_day(day))
+
+  proof totals_count_business_days(self, start, end)
+  weekday_total(end) - weekday_total(start) - (@holiday_total(end) - @holiday_total(start))
+}
+
+fn days_since_monday(day: Day) -> Int { (day + 3).floor_mod(7) }
+
+// A running total of the weekdays through `day`. Only the difference of two totals has a meaning.
+fn weekday_total(day: Day) -> Int { (day + 3).floor_div(7) * 5 + min(days_since_monday(day), 4) }
+
+fn Calendar.holiday_total(self, day: Day) -> Int {
+  claim result == @holidays.count(holiday => holiday <= day)
+
+  @holidays.partition_point(holiday => holiday <= day)
+}
+
+proof fn totals_count_business_days(calendar: Calendar, start: Day, end: Day) {
+  require start <= end
+  decreases end - start
+  claim range_list(start + 1, end + 1).count(day => calendar.is_business_day(day))
+    == weekday_total(end)
+      - weekday_total(start)
+      - calendar.holidays.count(holiday => holiday <= end)
+      + calendar.holidays.count(holiday => holiday <= start)
+
+  if start < end { totals_count_business_days(calendar, start, end - 1) }
+}

@@ -1,0 +1,35 @@
+import ./helpers { day }
+
+test "weekends aren't business days" {
+  calendar = Calendar.new([])
+  friday = day("2026-01-02")
+  expect calendar.business_days(friday, friday) == 0
+  expect calendar.business_days(friday, day("2026-01-04")) == 0
+  expect calendar.business_days(friday, day("2026-01-05")) == 1
+  expect calendar.business_days(day("2025-12-31"), day("2026-12-31")) == 261
+}
+
+test "a holiday is left out once, even if it's listed twice or falls on a weekend" {
+  calendar = Calendar.new([day("2026-07-04"), day("2026-07-03"), day("2026-07-03")])
+  expect calendar.business_days(day("2026-07-01"), day("2026-07-06")) == 2
+}
+
+test "the count covers every date there is" {
+  // 400 years are exactly 20,871 weeks, and the first day, which isn't counted, is a Saturday.
+  expect Calendar.new([]).business_days(day("0000-01-01"), day("9999-12-31")) == 25 * 20_871 * 5
+}
+
+// These days lie on both sides of day 0.
+test "the count agrees with a walk through the dates" (listed: List<i8>, a: i8, b: i8) {
+  start = Int(min(a, b))
+  end = Int(max(a, b))
+  var expected = 0
+  for number in start + 1..=end {
+    is_holiday = listed.any(holiday => holiday == number)
+    if time.Date.from_day_number(number).weekday() <= 5 and not is_holiday { expected += 1 }
+  }
+
+  var holidays = List<Day>()
+  for holiday in listed { holidays.push(holiday) }
+  expect Calendar.new(holidays).business_days(start, end) == expected
+}

@@ -1,0 +1,6 @@
+import time
+import ./calendar { Day }
+
+pub fn day(date: Str) -> Day {
+  (time.Date.parse(date) else panic("not a date")).day_number()
+}
