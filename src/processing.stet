@@ -1,0 +1,109 @@
+// Whether a request is closed or pending in the report's year, and how many days it has taken.
+import ./calendar { Calendar, Day, Period }
+
+pub table Track | title: Str {
+  simple        | "Simple"
+  complex       | "Complex"
+  expedited     | "Expedited"
+}
+
+pub type Status = closed | pending
+
+// The tolled periods may be in any order, overlap, or reach outside the request's own dates.
+pub data Request { track: Track, received: Day, closed: Day?, tolled: List<Period> = [] }
+  where (closed else received) >= received
+
+// All that the statistics need to know about a request.
+pub data Outcome { status: Status, track: Track, days: Size }
+
+spec fn Request.is_closed_in(self, year: Period) -> Bool {
+  @closed is some(day) and year.covers(day)
+}
+
+spec fn Request.is_pending_after(self, year: Period) -> Bool {
+  @received <= year.last and not (@closed is some(day) and day <= year.last)
+}
+
+spec fn is_processing_day(calendar: Calendar, tolled: [Period], day: Int) -> Bool {
+  calendar.is_business_day(day) and every period in tolled { not period.covers(day) }
+}
+
+spec fn days_taken(calendar: Calendar, tolled: [Period], start: Int, end: Int) -> Int {
+  range_list(start + 1, end + 1).count(day => is_processing_day(calendar, tolled, day))
+}
+
+// Returns none if the request was closed before the year or received after it.
+pub fn Request.outcome(self, year: Period, calendar: Calendar) -> Outcome? {
+  claim @is_closed_in(year) == (result is some(outcome) and outcome.status == :closed)
+  claim @is_pending_after(year) == (result is some(outcome) and outcome.status == :pending)
+  claim if result is some(outcome) {
+    outcome.track == @track
+      and outcome.days
+        == days_taken(calendar, @tolled, @received, min(@closed else year.last, year.last))
+  }
+
+  // A request that was open on any day of the year is never missing from the report.
+  claim every day: Day {
+    if year.covers(day) and @received <= day <= (@closed else day) { result is not none }
+  }
+
+  if @received > year.last { return none }
+  (status, end) = match @closed {
+    some(day) if day < year.first => return none
+    some(day) if day <= year.last => (Status.closed, day)
+    else => (Status.pending, year.last)
+  }
+
+  Outcome { status, track: @track, days: processing_days(calendar, @tolled, @received, end) }
+}
+
+// Counts the business days after `received`, through `end`, that no period tolls. It adds up the
+// gaps between the periods, so those that overlap need no merging.
+fn processing_days(calendar: Calendar, tolled: [Period], received: Day, end: Day) -> Int {
+  require received <= end
+  claim result == days_taken(calendar, tolled, received, end)
+
+  // Whatever is tolled, a request never takes less than no time, or more than has gone by.
+  claim 0 <= result <= end - received
+
+  periods = tolled.sorted_by(period => period.first)
+  var days = 0, done_through: Day = received
+  for at, period in periods {
+    invariant received <= done_through <= end
+    invariant days == days_taken(calendar, tolled, received, done_through)
+    invariant every earlier in periods[..at] { min(earlier.last, end) <= done_through }
+
+    gap_end: Day = max(done_through, min(period.first - 1, end))
+    toll_end: Day = max(gap_end, min(period.last, end))
+    proof gap_then_toll(calendar, tolled, received, done_through, gap_end, toll_end)
+    days += calendar.business_days(done_through, gap_end)
+    done_through = toll_end
+  }
+
+  proof gap_then_toll(calendar, tolled, received, done_through, end, end)
+  days + calendar.business_days(done_through, end)
+}
+
+// A gap between tolled periods adds all of its business days, and the toll after it adds none.
+proof fn gap_then_toll(
+  calendar: Calendar,
+  tolled: [Period],
+  received: Int,
+  start: Int,
+  gap_end: Int,
+  toll_end: Int,
+) {
+  require received <= start <= gap_end <= toll_end
+  require start == gap_end
+    or every period in tolled { period.last <= start or period.first > gap_end }
+  require gap_end == toll_end
+    or any period in tolled { period.first <= gap_end + 1 and toll_end <= period.last }
+  decreases toll_end - start
+  claim days_taken(calendar, tolled, received, toll_end)
+    == days_taken(calendar, tolled, received, start)
+      + range_list(start + 1, gap_end + 1).count(day => calendar.is_business_day(day))
+
+  if start < toll_end {
+    gap_then_toll(calendar, tolled, received, start, min(gap_end, toll_end - 1), toll_end - 1)
+  }
+}
