@@ -1,5 +1,6 @@
 // Whether a request is closed or pending in the report's year, and how many days it has taken.
 import ./calendar { Calendar, Day, Period }
+import ./statistics { Days }
 
 pub table Track | title: Str {
   simple        | "Simple"
@@ -14,7 +15,7 @@ pub data Request { track: Track, received: Day, closed: Day?, tolled: List<Perio
   where (closed else received) >= received
 
 // All that the statistics need to know about a request.
-pub data Outcome { status: Status, track: Track, days: Size }
+pub data Outcome { status: Status, track: Track, days: Days }
 
 spec fn Request.is_closed_in(self, year: Period) -> Bool {
   @closed is some(day) and year.covers(day)
