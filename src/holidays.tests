@@ -1,0 +1,20 @@
+import ./helpers { day }
+import ./input { Mistake }
+
+test "names, comments and blank lines are passed over" {
+  text = "\u{feff}# 2026\r\n2026-01-01 New Year's Day\r\n\r\n  2026-07-03\n2026-12-25\tNoël 2026"
+  expect parse(text) == [day("2026-01-01"), day("2026-07-03"), day("2026-12-25")]
+  expect parse("").is_empty()
+}
+
+test "a line that isn't one date is refused" {
+  expect parse("\n2026-02-30") fails Mistake {
+    line: 2,
+    message: `the holiday is "2026-02-30", which isn't a date (YYYY-MM-DD)`,
+  }
+
+  expect parse("2026-12-24 to 2026-12-26") fails Mistake {
+    line: 1,
+    message: "each holiday needs a line of its own",
+  }
+}

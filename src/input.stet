@@ -1,0 +1,27 @@
+// What the readers of the input files share.
+import time
+import ./calendar { Day }
+
+// Something wrong on a line of an input file.
+pub data Mistake { line: Int, message: Text }
+
+pub data Line { number: Int, text: Str }
+
+// Returns the lines, trimmed, apart from blank ones and comments.
+pub fn content_lines(text: Str) -> List<Line> {
+  var lines = List<Line>()
+  for index, line in text.lines() {
+    trimmed = line.trim()
+    if trimmed.is_empty() or trimmed.starts_with("#") { continue }
+    lines.push(Line { number: index + 1, text: trimmed })
+  }
+
+  lines
+}
+
+// `label` names the date in the message, if it's wrong.
+pub fn parse_day(text: Str, label: Str, line: Int) -> Day {
+  date = time.Date.parse(text)
+    else fail Mistake { line, message: "{label} is \"{text}\", which isn't a date (YYYY-MM-DD)" }
+  date.day_number()
+}

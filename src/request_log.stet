@@ -1,0 +1,84 @@
+// Reads the request log, a CSV file with one row for each request.
+import csv
+import time
+import ./calendar { Day, Period }
+import ./input { Mistake, parse_day }
+import ./processing { Request, Track }
+
+const required_columns = ["received", "closed", "track", "tolled"]
+
+// A toll that hasn't ended runs through the last day there is.
+const end_of_time: Day = time.Date { year: 9999, month: 12, day: 31 }.day_number()
+
+// A row keeps all of its cells, trimmed, since a filter may ask about any column.
+pub data Row { line: Int, cells: List<Text>, request: Request }
+
+pub data RequestLog { columns: List<Text>, rows: List<Row> }
+
+pub fn parse(text: Str) -> RequestLog {
+  read_rows(text) catch csv.ParseError(e) {
+    fail Mistake { line: e.line, message: "{e.kind.message()}" }
+  }
+}
+
+fn read_rows(text: Str) -> RequestLog {
+  var reader = csv.named_reader(text, ',')
+  reader.rename_columns(name => name.trim())
+  for column in required_columns {
+    if not reader.names.has(column) {
+      fail Mistake { line: reader.line, message: "there's no column named \"{column}\"" }
+    }
+  }
+
+  var rows = List<Row>()
+  while reader.next() {
+    cells: List<Text> = reader.row.map(cell => copy cell.trim())
+    rows.push(Row { line: reader.line, cells, request: parse_request(reader) })
+  }
+
+  RequestLog { columns: reader.names, rows }
+}
+
+fn required_cell(reader: csv.Reader, column: Str) -> Str {
+  (reader.get(column) else panic("the header has every required column")).trim()
+}
+
+fn parse_request(reader: csv.Reader) -> Request {
+  line = reader.line
+  received = parse_day(required_cell(reader, "received"), "received", line)
+  closed_cell = required_cell(reader, "closed")
+  closed = if closed_cell.is_empty() { none } else { parse_day(closed_cell, "closed", line) }
+  if closed is some(day) and day < received {
+    fail Mistake { line, message: "the request is closed before it's received" }
+  }
+
+  track_cell = required_cell(reader, "track")
+  track = Track.from_name(track_cell) else fail Mistake {
+    line,
+    message: "track is \"{track_cell}\", which isn't simple, complex or expedited",
+  }
+
+  var tolled = List<Period>()
+  for period in required_cell(reader, "tolled").split(';') {
+    if not period.is_blank() { tolled.push(parse_toll(period.trim(), line)) }
+  }
+
+  Request { track, received, closed, tolled }
+}
+
+// Reads FIRST..LAST, or FIRST.. if the clock is still stopped.
+fn parse_toll(text: Str, line: Int) -> Period {
+  (start, some(end)) = text.cut_text("..") else fail Mistake {
+    line,
+    message: "a tolled period is \"{text}\", which isn't FIRST..LAST or FIRST..",
+  }
+
+  first = parse_day(start.trim(), "a tolled period's first day", line)
+  if end.is_empty() { return Period { first, last: end_of_time } }
+  last = parse_day(end.trim(), "a tolled period's last day", line)
+  if last < first {
+    fail Mistake { line, message: "the tolled period {text} ends before it starts" }
+  }
+
+  Period { first, last }
+}

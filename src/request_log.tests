@@ -1,0 +1,55 @@
+import ./helpers { day, period }
+
+const header = "received,closed,track,tolled\n"
+
+fn mistake_in(text: Str) -> Text {
+  _ = parse(text) catch mistake { return "{mistake.line}: {mistake.message}" }
+  "no mistake"
+}
+
+test "columns come in any order, and the others are kept for the filters" {
+  log = parse(
+    "\u{feff}note, track ,tolled,closed,received\r\n\"a,\nb\",complex,, ,2026-01-05\r\n"
+      + "c,simple,,2026-01-07,2026-01-06\r\n"
+  )
+  expect log.columns == ["note", "track", "tolled", "closed", "received"]
+  expect log.rows[0].cells == ["a,\nb", "complex", "", "", "2026-01-05"]
+  expect log.rows.map(row => row.line) == [2, 4]
+  expect log.rows.map(row => row.request) == [
+    Request { track: :complex, received: day("2026-01-05"), closed: none },
+    Request { track: :simple, received: day("2026-01-06"), closed: day("2026-01-07") },
+  ]
+}
+
+test "a request may have several tolled periods, and one may be open" {
+  log = parse(header + "2026-01-05,,expedited,2026-01-06 .. 2026-01-07; 2026-02-02..;")
+  expect log.rows[0].request.tolled
+    == [period("2026-01-06", "2026-01-07"), period("2026-02-02", "9999-12-31")]
+}
+
+test "a log may have no requests, but it needs its columns" {
+  expect parse(header).rows.is_empty()
+  expect mistake_in("") == `1: there's no column named "received"`
+  expect mistake_in("received,closed,track\n") == `1: there's no column named "tolled"`
+}
+
+test "a bad row is refused with its line" {
+  for (row, message) in [
+    (",,simple,", `received is "", which isn't a date (YYYY-MM-DD)`),
+    ("2026-01-05,1/6/26,simple,", `closed is "1/6/26", which isn't a date (YYYY-MM-DD)`),
+    ("2026-01-05,2026-01-04,simple,", "the request is closed before it's received"),
+    ("2026-01-05,,hard,", `track is "hard", which isn't simple, complex or expedited`),
+    ("2026-01-05,,simple,3", `a tolled period is "3", which isn't FIRST..LAST or FIRST..`),
+    (
+      "2026-01-05,,simple,2026-01-07..soon",
+      `a tolled period's last day is "soon", which isn't a date (YYYY-MM-DD)`,
+    ),
+    (
+      "2026-01-05,,simple,2026-01-07..2026-01-06",
+      "the tolled period 2026-01-07..2026-01-06 ends before it starts",
+    ),
+    ("2026-01-05,,simple,\"", "a quote isn't closed"),
+  ] {
+    expect mistake_in(header + row) == "2: {message}"
+  }
+}
