@@ -1,4 +1,4 @@
-// The office's business days.
+// The office's reporting year and business days.
 import time
 
 // A day, counted from Thursday, January 1, 1970.
@@ -8,6 +8,21 @@ pub type Day = time.DayNumber
 pub data Period { first: Day, last: Day } where first <= last
 
 pub spec fn Period.covers(self, day: Int) -> Bool { @first <= day <= @last }
+
+// Dates begin with the year 0, and a fiscal year starts in the year before its own.
+pub type ReportYear = Int where 1 <= it <= 9999
+
+// Returns the twelve months that end with `last_month` of `year`.
+pub fn year_ending(year: ReportYear, last_month: time.Month) -> Period {
+  first = if last_month == 12 {
+    time.Date { year, month: 1, day: 1 }
+  } else {
+    time.Date { year: year - 1, month: last_month + 1, day: 1 }
+  }
+
+  last = time.YearMonth { year, month: last_month }.last_day()
+  Period { first: first.day_number(), last: last.day_number() }
+}
 
 // Day 2 was a Saturday, and day 3 a Sunday.
 pub spec fn is_weekend(day: Int) -> Bool { day.floor_mod(7) == 2 or day.floor_mod(7) == 3 }

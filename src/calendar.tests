@@ -1,4 +1,4 @@
-import ./helpers { day }
+import ./helpers { day, period }
 
 test "weekends aren't business days" {
   calendar = Calendar.new([])
@@ -32,4 +32,12 @@ test "the count agrees with a walk through the dates" (listed: List<i8>, a: i8, 
   var holidays = List<Day>()
   for holiday in listed { holidays.push(holiday) }
   expect Calendar.new(holidays).business_days(start, end) == expected
+}
+
+test "a year is the twelve months that end with its last month" {
+  expect year_ending(2026, 12) == period("2026-01-01", "2026-12-31")
+  expect year_ending(2026, 9) == period("2025-10-01", "2026-09-30")
+  expect year_ending(2024, 2) == period("2023-03-01", "2024-02-29")
+  expect year_ending(1, 1) == period("0000-02-01", "0001-01-31")
+  expect year_ending(9999, 12) == period("9999-01-01", "9999-12-31")
 }
