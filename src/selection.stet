@@ -1,0 +1,159 @@
+// Applies a filter to the rows of the log.
+//
+// A CSV file has no types, so each comparison says how to read its cells: `fee > 25` reads the
+// column as numbers, and `code = '007'` as text. Every cell is read before any row is tested, so
+// that a mistake can't hide behind an `and` or an `or` that's already decided.
+import decimal
+import filters { Comparison, Filter, Name, Operand, Value }
+import time
+import ./request_log { RequestLog }
+
+// Why a filter can't be applied to this log.
+pub data Unusable { message: Text }
+
+table Kind | description: Str {
+  date     | "a date (YYYY-MM-DD)"
+  number   | "a number"
+  flag     | "yes, no, true or false"
+  text     | "text"
+}
+
+// The columns that a filter reads, each with a value for every row. A column has an entry for
+// each kind that it's read as.
+type Columns = Map<Text, List<Value>>
+
+// Returns the positions of the rows that pass the filter, in order.
+pub fn select(filter: Filter, log: RequestLog) -> List<Size> {
+  var columns = Columns()
+  bound = bind(filter, log, edit columns)
+  var selected = List<Size>()
+  for at in 0..log.rows.size {
+    passes = bound.evaluate(name => (try columns.get(name.text))[at], (_, _) => none)
+      else fail Unusable { message: "it can't be decided for line {log.rows[at].line} of the log" }
+    if passes { selected.push(at) }
+  }
+
+  selected
+}
+
+// Reads the columns that the filter needs, and returns the filter with their keys as its names.
+fn bind(filter: Filter, log: RequestLog, edit columns: Columns) -> Filter {
+  match filter {
+    :all_of(parts) => :all_of(parts.map(part => bind(part, log, edit columns)))
+    :any_of(parts) => :any_of(parts.map(part => bind(part, log, edit columns)))
+    :none_of(parts) => :none_of(parts.map(part => bind(part, log, edit columns)))
+    :is_null(operand) => :is_null(bind_operand(operand, :text, log, edit columns))
+    :compare(left, comparison, right) => {
+      kind = kind_to_compare(left, comparison, right, log)
+      bound_left = bind_operand(left, kind, log, edit columns)
+      :compare(bound_left, comparison, bind_operand(right, kind, log, edit columns))
+    }
+    :one_of(operand, values) => {
+      if values.is_empty() {
+        return :one_of(bind_operand(operand, :text, log, edit columns), [])
+      }
+
+      choices = values.map(value => Filter.compare(operand, :equal, :value(value)))
+      bind(:any_of(choices), log, edit columns)
+    }
+    :exists(name, _) => fail Unusable {
+      message: "the log has no related rows such as \"{name.text}\"",
+    }
+  }
+}
+
+fn bind_operand(operand: Operand, kind: Kind, log: RequestLog, edit columns: Columns) -> Operand {
+  match operand {
+    :value(value) => {
+      if kind_of(value) != kind {
+        fail Unusable {
+          message: "it has {kind_of(value).description} in place of {kind.description}",
+        }
+      }
+
+      operand
+    }
+    :field(name) => {
+      column = find_column(name, log)
+      key = "{kind.name} {column}"
+      if not columns.has(key) { columns[key] = read_column(column, kind, log) }
+      :field(Name { text: key })
+    }
+  }
+}
+
+fn find_column(name: Name, log: RequestLog) -> Size {
+  if name.levels_up > 0 {
+    fail Unusable { message: "a column's name can't begin with ^" }
+  }
+
+  log.columns.find(name.text)
+    else fail Unusable { message: "the log has no column named \"{name.text}\"" }
+}
+
+fn kind_to_compare(left: Operand, comparison: Comparison, right: Operand, log: RequestLog) -> Kind {
+  if comparison is :contains | :starts_with | :like { return :text }
+
+  // As text, `received > '3/1/2026'` would have an answer, but the wrong one.
+  if is_date_column(left) or is_date_column(right) { return :date }
+
+  match (left, right) {
+    (:value(value), _) | (_, :value(value)) => kind_of(value)
+    (:field(a), :field(b)) => shared_kind(find_column(a, log), comparison, find_column(b, log), log)
+  }
+}
+
+fn is_date_column(operand: Operand) -> Bool {
+  operand is :field(name) and name.text is "received" | "closed"
+}
+
+// Where two columns are compared, only their cells can say what they hold.
+fn shared_kind(a: Size, comparison: Comparison, b: Size, log: RequestLog) -> Kind {
+  for kind in [Kind.date, Kind.number, Kind.flag] {
+    if log.rows.all(row => fits(row.cells[a], kind) and fits(row.cells[b], kind)) { return kind }
+  }
+
+  if comparison == :equal { return :text }
+
+  // Ordering mistyped dates or numbers as text would give wrong answers, so choose the kind that
+  // was meant, and let reading the columns report the cell that's wrong.
+  has_date =
+    log.rows.any(row => [a, b].any(at => read_cell(row.cells[at], :date) is some(:date(_))))
+  if has_date { :date } else { :number }
+}
+
+fn kind_of(value: Value) -> Kind {
+  match value {
+    :date(_) | :time(_) => :date
+    :int(_) | :float(_) | :decimal(_) => :number
+    :bool(_) => :flag
+    :text(_) | :null => :text
+  }
+}
+
+fn read_column(column: Size, kind: Kind, log: RequestLog) -> List<Value> {
+  log.rows.map(row => {
+    cell = row.cells[column]
+    read_cell(cell, kind) else fail Unusable {
+      message: "{log.columns[column]} is \"{cell}\" on line {row.line} of the log, which isn't {kind.description}",
+    }
+  })
+}
+
+fn fits(cell: Str, kind: Kind) -> Bool { read_cell(cell, kind) is not none }
+
+fn read_cell(cell: Str, kind: Kind) -> Value? {
+  if cell.is_empty() { return Value.null }
+  match kind {
+    :date => Value.date(try time.Date.parse(cell))
+    :number => Value.decimal(try decimal.Unbounded.read(cell))
+    :flag => Value.bool(try read_flag(cell.lower_ascii()))
+    :text => Value.text(cell)
+  }
+}
+
+table read_flag(cell: Str) -> Bool? {
+  "yes" or "true" => true
+  "no" or "false" => false
+  else            => none
+}

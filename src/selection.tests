@@ -1,0 +1,71 @@
+const log_text = """
+  id,component,referred_in,fee,paid,code,due,received,closed,track,tolled
+  a,licensing,no,9,9.00,007,2026-01-20,2026-01-05,2026-01-09,simple,
+  b,licensing,TRUE,25.50,100,7,2026-02-20,2026-02-02,2026-03-02,complex,
+  c,Field Office,,,,x,,2026-03-02,,simple,2026-03-04..
+  d,,Yes,100,25,,2026-04-20,2026-04-01,,expedited,
+  """
+
+// Returns the ids of the requests that the filter selects, or why it can't be used.
+fn selected_by(filter: Str) -> Text {
+  log = request_log.parse(log_text)
+  positions = select(filters.parse(filter), log) catch Unusable(e) { return e.message }
+  positions.map(at => log.rows[at].cells[0]).join("")
+}
+
+test "the spec's filter" {
+  expect selected_by("component = 'licensing' and not referred_in") == "a"
+}
+
+test "a column is read as the kind of value that it's compared with" {
+  expect selected_by("fee > 10") == "bd"
+  expect selected_by("25.5 = fee") == "b"
+  expect selected_by("fee in (9, '100')") == "ad"
+  expect selected_by("code = '007'") == "a"
+  expect selected_by("referred_in") == "bd"
+  expect selected_by("due >= 2026-02-20") == "bd"
+  expect selected_by("received starts_with '2026-0' and component contains 'OFFICE'") == "c"
+  expect selected_by("track not in ('simple', 'complex') or code in ()") == "d"
+}
+
+test "a blank cell is null" {
+  expect selected_by("closed = null") == "cd"
+  expect selected_by("tolled != null") == "c"
+  expect selected_by("not referred_in") == "ac"
+  expect selected_by("component != 'licensing'") == "cd"
+  expect selected_by("fee < 1000") == "abd"
+}
+
+test "two columns are compared as what they hold" {
+  expect selected_by("closed > due") == "b"
+  expect selected_by("fee = paid") == "a"
+  expect selected_by("fee < paid") == "b"
+  expect selected_by("code != id") == "abcd"
+  expect selected_by("code < fee") == `code is "x" on line 4 of the log, which isn't a number`
+  expect selected_by("due < code")
+    == `code is "007" on line 2 of the log, which isn't a date (YYYY-MM-DD)`
+}
+
+test "a mistake is reported even where it wouldn't change the answer" {
+  for (filter, message) in [
+    ("componnet = 'x'", `the log has no column named "componnet"`),
+    ("missing in ()", `the log has no column named "missing"`),
+    ("code = 7", `code is "x" on line 4 of the log, which isn't a number`),
+    (
+      "component",
+      `component is "licensing" on line 2 of the log, which isn't yes, no, true or false`,
+    ),
+    ("received > '3/1/2026'", "it has text in place of a date (YYYY-MM-DD)"),
+    ("code contains 7", "it has a number in place of text"),
+    ("1 = 'a'", "it has text in place of a number"),
+    ("office.city = 'x'", `the log has no related rows such as "office"`),
+    ("^fee = 1", "a column's name can't begin with ^"),
+  ] {
+    expect selected_by("true or {filter}") == message
+  }
+}
+
+test "a filter may be nested as deeply as it can be parsed" {
+  expect selected_by("not ".repeat(98) + "fee in (9, 100)") == "ad"
+  expect selected_by("(false or true and ".repeat(99) + "fee in (9, 100)" + ")".repeat(99)) == "ad"
+}
