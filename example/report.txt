@@ -10,3 +10,13 @@ Pending at year's end  Count  Median  Average  Lowest  Highest  90th pct
   Simple                   1     7.0     7.00       7        7         7
   Complex                  1     9.0     9.00       9        9         9
   Expedited                0       -        -       -        -         -
+
+== Licensing ==
+Closed in the year     Count  Median  Average  Lowest  Highest  90th pct
+  Simple                   2     5.5     5.50       4        7         7
+  Complex                  1    26.0    26.00      26       26        26
+  Expedited                0       -        -       -        -         -
+Pending at year's end  Count  Median  Average  Lowest  Highest  90th pct
+  Simple                   0       -        -       -        -         -
+  Complex                  1     9.0     9.00       9        9         9
+  Expedited                0       -        -       -        -         -

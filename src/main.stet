@@ -9,10 +9,12 @@ import ./input { Mistake }
 import ./layout
 import ./report
 import ./request_log
+import ./saved_filters
 
-// Prints how many business days the year's public records requests took, by track.
+// Prints how many business days the year's public records requests took, by filter and track.
 data Options {
   log: cli.File,  // the request log, as CSV with the columns received, closed, track and tolled
+  filters: cli.File,  // the saved filters, with one NAME: CONDITION on each line
   holidays: cli.File,  // the holidays, with one YYYY-MM-DD on each line
   year: ReportYear,  // the year to report on
   last_month: time.Month = 12,  // the month of YEAR that ends a fiscal year, such as 9
@@ -20,6 +22,7 @@ data Options {
 
 Options is cli.Cli {
   log as "LOG",
+  filters as "--filters FILE",
   holidays as "--holidays FILE",
   year as "--year YEAR",
   last_month as "--last-month MONTH"
@@ -40,8 +43,13 @@ fn load<T: Owned>(file: cli.File, parse: fn(Str) -> T fails Mistake) -> T {
 fn run(options: Options) {
   year = calendar.year_ending(options.year, options.last_month)
   business_days = Calendar.new(load(options.holidays, holidays.parse))
+  filters = load(options.filters, saved_filters.parse)
   log = load(options.log, request_log.parse)
-  text = layout.render(report.build(log, year, business_days))
+  annual = report.build(log, filters, year, business_days) catch mistake {
+    fail mistake_in(options.filters, mistake)
+  }
+
+  text = layout.render(annual)
   io.with_stdout(printer => printer(text)) catch e {
     fail Failure.write_failed("the output is incomplete: {e.text()}")
   }

@@ -2,16 +2,18 @@
 import server/scenarios { CommandResult, run_command, start_command, write_file }
 
 const example_log: [u8] = embed "../example/requests.csv"
+const example_filters: [u8] = embed "../example/filters.txt"
 const example_holidays: [u8] = embed "../example/holidays.txt"
 const example_report: [u8] = embed "../example/report.txt"
 
-const files = "log.csv --holidays holidays.txt"
+const files = "log.csv --filters filters.txt --holidays holidays.txt"
 const arguments = "{files} --year 2026"
 
 // Runs a test's commands on a machine that has the example's files.
 fn with_example(scene: fn()) {
   scenarios.run(main, autostart: false, () => {
     write_file("log.csv", example_log)
+    write_file("filters.txt", example_filters)
     write_file("holidays.txt", example_holidays)
     scene()
   })
@@ -44,6 +46,21 @@ test "a mistake is reported with its file and line, and nothing is printed" with
     write_file("holidays.txt", "\n\nEaster")
     expect run_command(arguments)
       == refused(1, `holidays.txt:3: the holiday is "Easter", which isn't a date (YYYY-MM-DD)`)
+  })
+}
+
+test "a filter that doesn't suit the log stops the whole report" with scenarios {
+  with_example(() => {
+    write_file("filters.txt", "All: true\nLegal: office = 'legal'")
+    expect run_command(arguments)
+      == refused(1, `filters.txt:2: filter "Legal": the log has no column named "office"`)
+  })
+}
+
+test "a filter's name can't send control characters to the terminal" with scenarios {
+  with_example(() => {
+    write_file("filters.txt", "A\u{1b}[2J: true")
+    expect run_command(arguments).stdout.contains("== A\u{fffd}[2J ==")
   })
 }
 

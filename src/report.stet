@@ -1,7 +1,9 @@
-// Sorts the year's requests into groups, by status and track, and works out each group's figures.
+// Groups each filter's requests by status and track, and works out each group's figures.
 import ./calendar { Calendar, Period }
 import ./processing { Outcome, Status, Track }
-import ./request_log { RequestLog }
+import ./request_log { RequestLog, Row }
+import ./saved_filters { SavedFilter }
+import ./selection
 import ./statistics { Days, Summary }
 
 // `summary` is none if the group has no requests.
@@ -12,10 +14,33 @@ pub data Section { title: Text, groups: List<Group> }
 // `left_out` counts the requests that were closed before the year or received after it.
 pub data Report { year: Period, left_out: Size, sections: List<Section> }
 
-pub fn build(log: RequestLog, year: Period, calendar: Calendar) -> Report {
-  outcomes = log.rows.filter_map(row => row.request.outcome(year, calendar))
-  sections: List<Section> = [Section { title: "All requests", groups: groups_of(outcomes) }]
-  Report { year, left_out: log.rows.size - outcomes.size, sections }
+// Fails with a mistake on a filter's line if that filter can't be applied to the log.
+pub fn build(
+  take log: RequestLog,
+  filters: [SavedFilter],
+  year: Period,
+  calendar: Calendar,
+) -> Report {
+  logged = log.rows.size
+
+  // The filters see only the year's requests, so each one that they select has an outcome.
+  var rows = List<Row>(), outcomes = List<Outcome>()
+  for row in take log.rows {
+    outcome = row.request.outcome(year, calendar) else continue
+    rows.push(row)
+    outcomes.push(outcome)
+  }
+
+  year_log = RequestLog { columns: log.columns, rows }
+  sections = filters.map(filter => {
+    selected = selection.select(filter.condition, year_log) catch selection.Unusable(e) {
+      fail saved_filters.mistake(filter.line, filter.name, e.message)
+    }
+
+    Section { title: filter.name, groups: groups_of(selected.map(at => outcomes[at])) }
+  })
+
+  Report { year, left_out: logged - outcomes.size, sections }
 }
 
 spec fn Group.holds(self, outcome: Outcome) -> Bool {

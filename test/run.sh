@@ -19,7 +19,7 @@ expect_text() {
 }
 
 example=$(dirname "$0")/../example
-set -- --holidays "$example/holidays.txt" --year 2026
+set -- --filters "$example/filters.txt" --holidays "$example/holidays.txt" --year 2026
 
 expect_exit 0 "$PROGRAM" "$example/requests.csv" "$@"
 diff "$example/report.txt" out

@@ -1,0 +1,46 @@
+// Reads the report's saved filters, where each line is NAME: CONDITION.
+import filters { Filter }
+import ./input { Line, Mistake }
+
+pub data SavedFilter { name: Text, line: Int, condition: Filter }
+
+pub fn parse(text: Str) -> List<SavedFilter> {
+  var saved = List<SavedFilter>(), names = Set<Text>()
+  for line in input.content_lines(text) {
+    filter = parse_line(line)
+    if names.has(filter.name) {
+      fail mistake(filter.line, filter.name, "an earlier filter has the same name")
+    }
+
+    names.add(filter.name)
+    saved.push(filter)
+  }
+
+  if saved.is_empty() {
+    fail Mistake {
+      line: 1,
+      message: "there are no filters. To select every request, write All: true",
+    }
+  }
+
+  saved
+}
+
+pub fn mistake(line: Int, name: Str, message: Str) -> Mistake {
+  Mistake { line, message: "filter \"{name}\": {message}" }
+}
+
+fn parse_line(line: Line) -> SavedFilter {
+  (label, some(source)) = line.text.cut(':')
+    else fail Mistake { line: line.number, message: "expected NAME: CONDITION" }
+  name = label.trim()
+  if name.is_empty() {
+    fail Mistake { line: line.number, message: "the filter has no name" }
+  }
+
+  condition = filters.parse(source.trim()) catch e {
+    fail mistake(line.number, name, e.public_message())
+  }
+
+  SavedFilter { name, line: line.number, condition }
+}

@@ -1,0 +1,18 @@
+fn mistake_in(text: Str) -> Text {
+  _ = parse(text) catch e { return "{e.line}: {e.message}" }
+  "no mistake"
+}
+
+test "filters keep their order, and a condition may have a colon" {
+  saved = parse("# Saved\n\nZoning : note = 'a: b'\r\nAll requests: true")
+  expect saved.map(filter => "{filter.line} {filter.name}") == ["3 Zoning", "4 All requests"]
+  expect saved[0].condition == filters.compare("note", :equal, :text("a: b"))
+}
+
+test "a line that isn't a filter is refused" {
+  expect mistake_in("not referred_in") == "1: expected NAME: CONDITION"
+  expect mistake_in(": true") == "1: the filter has no name"
+  expect mistake_in("A: true\nA: false") == `2: filter "A": an earlier filter has the same name`
+  expect mistake_in("\nA: fee == 1") == `2: filter "A": expected one = and not two at byte 5`
+  expect mistake_in("# none") == "1: there are no filters. To select every request, write All: true"
+}
