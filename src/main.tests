@@ -1,5 +1,6 @@
 // These tests run the real main on a simulated machine.
 import server/scenarios { CommandResult, run_command, start_command, write_file }
+import ./model { Case, Near, expected_report }
 
 const example_log: [u8] = embed "../example/requests.csv"
 const example_filters: [u8] = embed "../example/filters.txt"
@@ -79,5 +80,50 @@ test "a reader that goes away ends the tool with 141" with scenarios {
     process = start_command(arguments)
     process.close_output()
     expect process.wait_for_exit(1m) == 141
+  })
+}
+
+fn without_padding(report: Str) -> Text {
+  report.lines().map(line => line.words().list().join(" ") + "\n").join("")
+}
+
+test "the report matches the model" (cases: List<Case>, days_off: List<Near>) with scenarios {
+  holidays = days_off.map(near => near.date())
+  header = "received,closed,track,tolled,component,referred_in\n"
+  scenarios.run(main, autostart: false, () => {
+    write_file("log", header + cases.map(case => case.row()).join(""))
+    write_file("holidays", holidays.map(date => "{date}\n").join(""))
+    write_file("filters", "All: true\nLicensing: component = 'licensing' and not referred_in")
+    ran = run_command("log --filters filters --holidays holidays --year 2026")
+    expect (ran.exit_code, ran.stderr) == (0, "")
+    expect without_padding(ran.stdout) == expected_report(cases, holidays)
+  })
+}
+
+table Input | file: Str      | contents: [u8] {
+  log       | "log.csv"      | example_log
+  filters   | "filters.txt"  | example_filters
+  holidays  | "holidays.txt" | example_holidays
+}
+
+// Changes one byte of an input, or cuts the input off there.
+test "damaged input gives a whole report or a message, and never a crash" (
+  damaged: Input,
+  position: u16,
+  new_byte: u8?,
+) with scenarios {
+  var bytes = copy damaged.contents
+  at = Int(position) % bytes.size
+  if new_byte is some(byte) { bytes[at] = byte } else { bytes.truncate(at) }
+  with_example(() => {
+    write_file(damaged.file, bytes)
+    ran = run_command(arguments)
+    if bytes.utf8() is none {
+      expect (ran.exit_code, ran.stdout) == (2, "")
+    } else if ran.exit_code == 0 {
+      expect ran.stdout.starts_with("Processing time") and ran.stderr == ""
+    } else {
+      expect (ran.exit_code, ran.stdout, ran.stderr.lines().size) == (1, "", 1)
+    }
   })
 }

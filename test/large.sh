@@ -1,0 +1,32 @@
+#!/bin/sh
+# Runs a million requests, and then the longest spans of dates, through the built program.
+set -eu
+
+# Fails unless the report has this line, whatever its padding.
+expect_line() {
+  tr -s ' ' < out | grep -qxF -- "$1" || { echo "expected '$1', but got: $(cat out)"; exit 1; }
+}
+
+# The requests arrive on Monday, January 5, and are closed from 0 to 4 days later, in equal numbers.
+awk 'BEGIN {
+  print "id,received,closed,track,tolled"
+  for (id = 0; id < 1000000; id++) printf "%d,2026-01-05,2026-01-0%d,simple,\n", id, 5 + id % 5
+}' > log.csv
+printf 'All: true\nFirst four: id < 4\n' > filters.txt
+: > holidays.txt
+"$PROGRAM" log.csv --filters filters.txt --holidays holidays.txt --year 2026 > out
+expect_line ' Simple 1000000 2.0 2.00 0 4 4'
+expect_line ' Simple 4 1.5 1.50 0 3 3'
+
+# These are pending through all 521,775 weeks that dates can name. The last one is tolled on every
+# day, by 100,000 periods that overlap.
+awk 'BEGIN {
+  print "id,received,closed,track,tolled"
+  for (id = 0; id < 100000; id++) printf "%d,0000-01-01,,complex,\n", id
+  printf "100000,0000-01-01,,expedited,"
+  for (n = 0; n < 100000; n++) printf "%04d-01-01..%04d-12-31;", n % 10000, n % 10000
+  print ""
+}' > log.csv
+"$PROGRAM" log.csv --filters filters.txt --holidays holidays.txt --year 9999 > out
+expect_line ' Complex 100000 2608875.0 2608875.00 2608875 2608875 2608875'
+expect_line ' Expedited 1 0.0 0.00 0 0 0'
