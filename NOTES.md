@@ -19,5 +19,26 @@
    or pending.
 4. The median is the middle value, or the mean of the two middle values of an even count.
 5. The 90th percentile is the value at the nearest rank, so it's an actual request's value.
-6. A mistake in the log, the holidays or a filter stops the report and says where it is. It never
-   turns into a wrong number.
+6. A row, a holiday or a filter that can't be understood stops the report and says where it is. It's
+   never skipped or guessed at.
+
+## Other rules
+- Each row of the log is a request. Nothing looks for duplicates, since the log needn't have ids.
+- Spaces around a cell or a column's name are dropped. Names and tracks are case-sensitive.
+- A request that's closed before it's received, or a toll that ends before it starts, is a mistake,
+  even in a row from another year.
+- Tolled days outside a request's own dates change nothing.
+- A holiday on a weekend isn't moved, so list the day on which it's observed. A line with a second
+  date is a mistake, so that a range can't pass for one day.
+- The average is rounded to two places, with a half going up. A row with no requests shows dashes.
+- Sections follow the order of the filters. There has to be a filter, and no two may share a name.
+- A filter sees a row as it's written, so `closed` is a date, and not null, for a pending request
+  that was closed after the year.
+- A comparison with a blank cell is false, and `a != b` means `not a = b`, so it's true of one.
+- `=` on text is case-sensitive, while `contains`, `starts_with` and `like` ignore ASCII case, as do
+  `yes`, `no`, `true` and `false` in a cell.
+- A filter reads a column as the kind of value that it's compared with. If any of the year's cells
+  isn't of that kind, or the column doesn't exist, that's a mistake. `received` and `closed` are
+  always dates, except to `contains`, `starts_with` and `like`.
+- Two columns are compared as dates, numbers or yes and no, if all their cells are. Otherwise `=`
+  compares them as text, and putting them in order is a mistake.
