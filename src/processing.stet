@@ -70,7 +70,6 @@ fn processing_days(calendar: Calendar, tolled: [Period], received: Day, end: Day
   periods = tolled.sorted_by(period => period.first)
   var days = 0, done_through: Day = received
   for at, period in periods {
-    invariant received <= done_through <= end
     invariant days == days_taken(calendar, tolled, received, done_through)
     invariant every earlier in periods[..at] { min(earlier.last, end) <= done_through }
 

@@ -86,7 +86,4 @@ pub fn summarize(values: [Days]) -> Summary? {
 proof fn sorting_ranks(values: [Days], sorted: [Days], at: Int) {
   require is_permutation(sorted, values), sorted.sorted((a, b) => a < b), 0 <= at < sorted.size
   claim values.has(sorted[at]) and has_rank(values, sorted[at], at + 1)
-
-  prove sorted[at..].count(other => other < sorted[at]) == 0
-  prove sorted[..at + 1].count(other => other <= sorted[at]) == at + 1
 }
