@@ -1,6 +1,6 @@
 // These tests run the real main on a simulated machine.
 import server/scenarios { CommandResult, run_command, start_command, write_file }
-import ./model { Case, Near, expected_report }
+import ./model { Case, Near, Year, expected_report }
 
 const example_log: [u8] = embed "../example/requests.csv"
 const example_filters: [u8] = embed "../example/filters.txt"
@@ -87,17 +87,38 @@ fn without_padding(report: Str) -> Text {
   report.lines().map(line => line.words().list().join(" ") + "\n").join("")
 }
 
-test "the report matches the model" (cases: List<Case>, days_off: List<Near>) with scenarios {
-  holidays = days_off.map(near => near.date())
+fn expect_model_report(options: Str, year: Year, cases: [Case], days_off: [Near]) {
+  holidays = days_off.map(near => near.date(year))
   header = "received,closed,track,tolled,component,referred_in\n"
   scenarios.run(main, autostart: false, () => {
-    write_file("log", header + cases.map(case => case.row()).join(""))
+    write_file("log", header + cases.map(case => case.row(year)).join(""))
     write_file("holidays", holidays.map(date => "{date}\n").join(""))
     write_file("filters", "All: true\nLicensing: component = 'licensing' and not referred_in")
-    ran = run_command("log --filters filters --holidays holidays --year 2026")
+    ran = run_command("log --filters filters --holidays holidays {options}")
     expect (ran.exit_code, ran.stderr) == (0, "")
-    expect without_padding(ran.stdout) == expected_report(cases, holidays)
+    expect without_padding(ran.stdout) == expected_report(cases, year, holidays)
   })
+}
+
+fn options_for(year: Year) -> Text { "--year {year.number} --last-month {year.last_month}" }
+
+test "the report matches the model" (cases: List<Case>, days_off: List<Near>) with scenarios {
+  expect_model_report("--year 2026", Year { number: 2026, last_month: 12 }, cases, days_off)
+}
+
+test "any fiscal year's report matches the model" (
+  year: Year,
+  cases: List<Case>,
+  days_off: List<Near>,
+) with scenarios {
+  expect_model_report(options_for(year), year, cases, days_off)
+}
+
+// The years are the first and the last, a leap year and the one after it, and a century that has no
+// leap day.
+test "requests at both ends of every month's fiscal year match the model" with scenarios {
+  year = Year { number: each(1, 2024, 2025, 2100, 9999), last_month: each(1..=12) }
+  expect_model_report(options_for(year), year, model.edge_cases(), [])
 }
 
 table Input | file: Str      | contents: [u8] {

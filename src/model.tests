@@ -18,47 +18,75 @@ pub data Case {
   referred_in: Bool,
 }
 
-const new_year = Date { year: 2026, month: 1, day: 1 }
-const year_end = Date { year: 2026, month: 12, day: 31 }
+// What --year and --last-month say.
+pub type YearNumber = Int where 1 <= it <= 9999
+pub data Year { number: YearNumber, last_month: time.Month }
 
-pub fn Near.date(self) -> Date {
-  anchor = if @is_year_end { year_end } else { new_year }
-  anchor.plus_days(@offset) else panic("that's a date")
+fn Year.first(self) -> Date {
+  Date { year: @number, month: @last_month, day: 1 }.plus_months(-11) else panic("that's a date")
+}
+
+fn Year.last(self) -> Date {
+  Date { year: @number, month: @last_month, day: 1 }.with_day(31)
+}
+
+// No date comes after December 31, 9999, so one that would is that day.
+pub fn Near.date(self, year: Year) -> Date {
+  anchor = if @is_year_end { year.last() } else { year.first() }
+  anchor.plus_days(@offset) else anchor
+}
+
+// Requests that are received and closed on the year's first and last days, and the days beside
+// them.
+pub fn edge_cases() -> List<Case> {
+  var edges = List<Near>(), cases = List<Case>()
+  for is_year_end in [false, true] {
+    for offset in -1..=1 { edges.push(Near { is_year_end, offset }) }
+  }
+
+  for at, a in edges {
+    open = Case { track: :simple, a, b: none, tolls: [], component: :licensing, referred_in: false }
+    cases.push(open)
+    for b in edges[at..] { cases.push(Case { ..open, b }) }
+  }
+
+  cases
 }
 
 // Puts the two dates in order. There's no end if there's no second date.
-fn span(a: Near, b: Near?) -> (Date, Date?) {
-  other = b else return (a.date(), none)
-  if a.date() <= other.date() { (a.date(), other.date()) } else { (other.date(), a.date()) }
+fn span(a: Near, b: Near?, year: Year) -> (Date, Date?) {
+  one = a.date(year)
+  other = b?.date(year) else return (one, none)
+  if one <= other { (one, other) } else { (other, one) }
 }
 
-fn span_text(a: Near, b: Near?, separator: Str) -> Text {
-  (start, end) = span(a, b)
+fn span_text(a: Near, b: Near?, separator: Str, year: Year) -> Text {
+  (start, end) = span(a, b, year)
   "{start}{separator}" + (end.map(date => "{date}") else "")
 }
 
-pub fn Case.row(self) -> Text {
-  dates = span_text(@a, @b, ",")
-  tolled = @tolls.map(toll => span_text(toll.a, toll.b, "..")).join(";")
+pub fn Case.row(self, year: Year) -> Text {
+  dates = span_text(@a, @b, ",", year)
+  tolled = @tolls.map(toll => span_text(toll.a, toll.b, "..", year)).join(";")
   "{dates},{@track},{tolled},{@component},{@referred_in}\n"
 }
 
-fn Toll.includes(self, date: Date) -> Bool {
-  (start, end) = span(@a, @b)
+fn Toll.includes(self, date: Date, year: Year) -> Bool {
+  (start, end) = span(@a, @b, year)
   start <= date <= (end else date)
 }
 
 // Returns whether the request was closed in the year, and its days, or none if it's another year's.
-fn Case.outcome(self, holidays: [Date]) -> (Bool, Int)? {
-  (received, closed) = span(@a, @b)
-  if received > year_end or (closed is some(date) and date < new_year) { return none }
-  is_closed = closed is some(date) and date <= year_end
-  days = received.through(year_end).count(date => {
+fn Case.outcome(self, year: Year, holidays: [Date]) -> (Bool, Int)? {
+  (received, closed) = span(@a, @b, year)
+  if received > year.last() or (closed is some(date) and date < year.first()) { return none }
+  is_closed = closed is some(date) and date <= year.last()
+  days = received.through(year.last()).count(date => {
     date != received
       and date <= (closed else date)
       and date.weekday() <= 5
       and not holidays.has(date)
-      and not @tolls.any(toll => toll.includes(date))
+      and not @tolls.any(toll => toll.includes(date, year))
   })
 
   (is_closed, days)
@@ -82,7 +110,7 @@ fn figures(values: [Int]) -> Text {
   "{count} {median} {average} {sorted[0]} {sorted[count - 1]} {sorted[rank - 1]}"
 }
 
-fn section(name: Str, cases: [Case], holidays: [Date]) -> Text {
+fn section(name: Str, cases: [Case], year: Year, holidays: [Date]) -> Text {
   var text = "\n== {name} ==\n"
   for (is_closed, heading) in [(true, "Closed in the year"), (false, "Pending at year's end")] {
     text.add("{heading} Count Median Average Lowest Highest 90th pct\n")
@@ -94,7 +122,7 @@ fn section(name: Str, cases: [Case], holidays: [Date]) -> Text {
       var values = List<Int>()
       for case in cases {
         if case.track == track
-            and case.outcome(holidays) is some((closed, days))
+            and case.outcome(year, holidays) is some((closed, days))
             and closed == is_closed {
           values.push(days)
         }
@@ -108,14 +136,14 @@ fn section(name: Str, cases: [Case], holidays: [Date]) -> Text {
 }
 
 // The columns are set apart by single spaces.
-pub fn expected_report(cases: [Case], holidays: [Date]) -> Text {
-  var text = "Processing time in business days, 2026-01-01 to 2026-12-31\n"
-  left_out = cases.count(case => case.outcome(holidays) is none)
+pub fn expected_report(cases: [Case], year: Year, holidays: [Date]) -> Text {
+  var text = "Processing time in business days, {year.first()} to {year.last()}\n"
+  left_out = cases.count(case => case.outcome(year, holidays) is none)
   if left_out > 0 {
     noun = if left_out == 1 { "request" } else { "requests" }
     text.add("Left out: {left_out} {noun} closed before the year or received after it\n")
   }
 
   licensing = cases.filter(case => case.component == :licensing and not case.referred_in)
-  text + section("All", cases, holidays) + section("Licensing", licensing, holidays)
+  text + section("All", cases, year, holidays) + section("Licensing", licensing, year, holidays)
 }
