@@ -1,3 +1,5 @@
+import ./filter_model { Condition, Entry }
+
 const log_text = """
   id,component,referred_in,fee,paid,code,due,received,closed,track,tolled
   a,licensing,no,9,9.00,007,2026-01-20,2026-01-05,2026-01-09,simple,
@@ -68,4 +70,51 @@ test "a mistake is reported even where it wouldn't change the answer" {
 test "a filter may be nested as deeply as it can be parsed" {
   expect selected_by("not ".repeat(98) + "fee in (9, 100)") == "ad"
   expect selected_by("(false or true and ".repeat(99) + "fee in (9, 100)" + ")".repeat(99)) == "ad"
+}
+
+// Returns the filter's text too, so that a failure shows it.
+fn answer_to(condition: Condition, log: RequestLog) -> (Text, List<Int>?) {
+  source = condition.source()
+  positions = select(filters.parse(source), log) catch Unusable(_) { return (source, none) }
+  (source, positions.map(at => Int(at)))
+}
+
+fn expect_model_answers(conditions: [Condition], entries: [Entry]) {
+  log = request_log.parse(filter_model.log_text(entries))
+  for condition in conditions {
+    expect answer_to(condition, log) == (condition.source(), condition.selects(entries))
+  }
+}
+
+test "every comparison of two columns or values agrees with the model" {
+  operator = each(filter_model.Operator.all)
+  operands = filter_model.all_operands()
+  comparisons = operands.flat_map(left => {
+    operands.map(right => Condition.compare(filter_model.Comparison { left, operator, right }))
+  })
+
+  // In a log of one row, `note` holds a single kind, and a column may be all blank.
+  entries = filter_model.varied_entries()
+  expect_model_answers(comparisons, entries)
+  expect_model_answers(comparisons, [])
+  for entry in entries { expect_model_answers(comparisons, [entry]) }
+}
+
+test "a drawn filter selects what the model does, or both refuse it" (
+  condition: Condition,
+  entries: List<Entry>,
+) {
+  expect_model_answers([condition, condition.mended(entries)], entries)
+}
+
+// A drawn condition is seldom deep, and a drawn log is often short.
+test "a filter of many parts selects what the model does" (parts: List<(Condition, Bool)>) {
+  entries = filter_model.varied_entries()
+  var whole = Condition.says_yes(:appealed)
+  for (drawn, is_needed) in parts.first_items(12) {
+    part = drawn.mended(entries)
+    whole = if is_needed { :both(part, whole) } else { :either(whole, part) }
+    expect whole.selects(entries) is not none
+    expect_model_answers([whole, :negated(whole)], entries)
+  }
 }

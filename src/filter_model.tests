@@ -1,0 +1,303 @@
+// A slow model of what a filter selects. It's written from NOTES.md and README.md, and calls
+// neither the program's code nor the filters library. It parses nothing: each cell and value is
+// listed with what it means.
+
+// A date is its digits, and a number is in hundredths.
+type Meaning = date(Int) | number(Int) | flag(Bool) | text(Text)
+type Kind = date | number | flag | text
+
+fn Meaning.kind(self) -> Kind {
+  match self {
+    :date(_) => :date
+    :number(_) => :number
+    :flag(_) => :flag
+    :text(_) => :text
+  }
+}
+
+// Any cell can be read as text, and `meaning` is what else it can be read as.
+table Cell    | text: Str    | meaning: Meaning? {
+  blank       | ""           | none
+  nine        | "9"          | :number(900)
+  nine_again  | "09.00"      | :number(900)
+  fraction    | "25.50"      | :number(2550)
+  hundred     | "100"        | :number(10000)
+  refund      | "-1"         | :number(-100)
+  january_5   | "2026-01-05" | :date(20260105)
+  march_2     | "2026-03-02" | :date(20260302)
+  next_year   | "2027-01-04" | :date(20270104)
+  yes         | "yes"        | :flag(true)
+  loud_true   | "TRUE"       | :flag(true)
+  no          | "No"         | :flag(false)
+  plain_false | "false"      | :flag(false)
+  lower       | "café"       | none
+  mixed_case  | "Café"       | none
+  upper       | "CAFÉ"       | none
+  longer      | "a café"     | none
+}
+
+const numbers: List<Cell> = [:nine, :hundred, :blank, :nine_again, :fraction, :refund]
+const flags: List<Cell> = [:yes, :no, :blank, :loud_true, :plain_false]
+
+// `note` holds cells of every kind.
+pub table Column | cells: List<Cell> {
+  received       | [:january_5, :march_2]
+  closed         | [:march_2, :blank, :next_year]
+  due            | [:march_2, :january_5, :blank, :next_year]
+  fee            | numbers
+  paid           | numbers
+  referred_in    | flags
+  appealed       | flags
+  component      | [:lower, :mixed_case, :blank, :upper, :longer]
+  note           | copy Cell.all
+}
+
+// A row has a choice from each column's cells.
+pub data Entry { choices: [u8; 9] }
+
+fn Entry.cell(self, column: Column) -> Cell {
+  column.cells[Int(@choices[Int(column)]) % column.cells.size]
+}
+
+pub fn log_text(entries: [Entry]) -> Text {
+  header = Column.all.map(column => "{column.name},").join("") + "track,tolled\n"
+  header
+    + entries
+      .map(entry => {
+        Column.all.map(column => " {entry.cell(column).text} ,").join("") + "simple,\n"
+      })
+      .join("")
+}
+
+pub table Literal | source: Str    | meaning: Meaning {
+  nine            | "9"            | :number(900)
+  fraction        | "25.5"         | :number(2550)
+  zero            | "0"            | :number(0)
+  february_1      | "2026-02-01"   | :date(20260201)
+  march_2         | "2026-03-02"   | :date(20260302)
+  yes             | "true"         | :flag(true)
+  no              | "false"        | :flag(false)
+  word            | "'café'"       | :text("café")
+  start           | "'CAF'"        | :text("CAF")
+  pattern         | "'%c_F_'"      | :text("%c_F_")
+  empty           | "''"           | :text("")
+  digit_text      | "'9'"          | :text("9")
+  date_text       | "'2026-03-02'" | :text("2026-03-02")
+  flag_text       | "'yes'"        | :text("yes")
+}
+
+pub type Operand = column(Column) | literal(Literal)
+
+pub fn all_operands() -> List<Operand> {
+  Column.all.map(column => Operand.column(column)) + Literal.all.map(it => Operand.literal(it))
+}
+
+fn Operand.source(self) -> Text {
+  match self {
+    :column(column) => column.name
+    :literal(literal) => literal.source
+  }
+}
+
+// Returns none for a blank cell, or for one that isn't of this kind.
+fn Operand.read_as(self, kind: Kind, entry: Entry) -> Meaning? {
+  cell = match self {
+    :literal(literal) => return literal.meaning
+    :column(column) => entry.cell(column)
+  }
+
+  if cell == :blank { return none }
+  if kind == :text { return Meaning.text(cell.text) }
+  if cell.meaning?.kind() == kind { cell.meaning } else { none }
+}
+
+fn Operand.is_always(self, kind: Kind, entries: [Entry]) -> Bool {
+  match self {
+    :literal(literal) => literal.meaning.kind() == kind
+    :column(column) => entries.all(entry => {
+      entry.cell(column) == :blank or @read_as(kind, entry) is not none
+    })
+  }
+}
+
+pub table Operator | source: Str {
+  equal            | "="
+  unequal          | "!="
+  less             | "<"
+  at_most          | "<="
+  greater          | ">"
+  at_least         | ">="
+  contains         | "contains"
+  starts_with      | "starts_with"
+  like             | "like"
+}
+
+pub data Comparison { left: Operand, operator: Operator, right: Operand }
+
+// Returns the kind that both sides are read as, or none if the comparison is a mistake.
+fn Comparison.kind(self, entries: [Entry]) -> Kind? {
+  sides = [@left, @right]
+  allowed: List<Kind> = if @operator is :contains | :starts_with | :like {
+    [:text]
+  } else if sides.any(side => side is :column(:received | :closed)) {
+    [:date]
+  } else if @operator is :equal | :unequal or sides.any(side => side is :literal(_)) {
+    [:date, :number, :flag, :text]
+  } else {
+    [:date, :number, :flag]
+  }
+
+  allowed.first_where(kind => sides.all(side => side.is_always(kind, entries)))
+}
+
+fn Comparison.holds(self, kind: Kind, entry: Entry) -> Bool {
+  (some(left), some(right)) =
+    (@left.read_as(kind, entry), @right.read_as(kind, entry)) else return @operator == :unequal
+  match @operator {
+    :equal => left == right
+    :unequal => left != right
+    :less => is_before(left, right)
+    :at_most => not is_before(right, left)
+    :greater => is_before(right, left)
+    :at_least => not is_before(left, right)
+    :contains => folded(left).contains(folded(right))
+    :starts_with => folded(left).starts_with(folded(right))
+    :like => is_like(folded(left).char_list(), folded(right).char_list())
+  }
+}
+
+fn is_before(left: Meaning, right: Meaning) -> Bool {
+  match (left, right) {
+    (:date(a), :date(b)) | (:number(a), :number(b)) => a < b
+    (:flag(a), :flag(b)) => b and not a
+    (:text(a), :text(b)) => a < b
+    else => panic("both sides are of one kind")
+  }
+}
+
+fn folded(meaning: Meaning) -> Text {
+  :text(text) = meaning else panic("it was read as text")
+  text.lower_ascii()
+}
+
+fn is_like(text: [Char], pattern: [Char]) -> Bool {
+  first = pattern.first() else return text.is_empty()
+  if first == '%' {
+    return is_like(text, pattern[1..]) or (not text.is_empty() and is_like(text[1..], pattern))
+  }
+
+  not text.is_empty() and (first == '_' or first == text[0]) and is_like(text[1..], pattern[1..])
+}
+
+pub type Condition =
+  | compare(Comparison)
+  | says_yes(Column)
+  | is_blank(Column)
+  | is_filled(Column)
+  | among(Column, List<Literal>)
+  | not_among(Column, List<Literal>)
+  | constant(Bool)
+  | negated(Condition)
+  | both(Condition, Condition)
+  | either(Condition, Condition)
+
+// It has parentheses only where they're needed, as `not` binds tighter than `and`, and `and` than
+// `or`.
+pub fn Condition.source(self) -> Text {
+  match self {
+    :compare(it) => "{it.left.source()} {it.operator.source} {it.right.source()}"
+    :says_yes(column) => column.name
+    :is_blank(column) => "{column.name} = null"
+    :is_filled(column) => "{column.name} != null"
+    :among(column, values) => "{column.name} in ({list_source(values)})"
+    :not_among(column, values) => "{column.name} not in ({list_source(values)})"
+    :constant(answer) => "{answer}"
+    :negated(part) => "not {part.grouped_if(part is :both(_, _) | :either(_, _))}"
+    :both(a, b) => "{a.grouped_if(a is :either(_, _))} and {b.grouped_if(b is :either(_, _))}"
+    :either(a, b) => "{a.source()} or {b.source()}"
+  }
+}
+
+fn Condition.grouped_if(self, is_needed: Bool) -> Text {
+  if is_needed { "({@source()})" } else { @source() }
+}
+
+fn list_source(values: [Literal]) -> Text { values.map(value => value.source).join(", ") }
+
+fn equals(column: Column, value: Literal) -> Condition {
+  :compare(Comparison { left: :column(column), operator: :equal, right: :literal(value) })
+}
+
+// Returns the positions of the entries that pass, or none if any part of the filter is a mistake.
+pub fn Condition.selects(self, entries: [Entry]) -> List<Int>? {
+  match self {
+    :compare(comparison) => {
+      kind = try comparison.kind(entries)
+      positions(entries, at => comparison.holds(kind, entries[at]))
+    }
+    :says_yes(column) => equals(column, :yes).selects(entries)
+    :is_blank(column) => positions(entries, at => entries[at].cell(column) == :blank)
+    :is_filled(column) => positions(entries, at => entries[at].cell(column) != :blank)
+    :among(column, values) => {
+      var passing = List<Int>()
+      for value in values { passing.append(try equals(column, value).selects(entries)) }
+      positions(entries, at => passing.has(at))
+    }
+    :not_among(column, values) => Condition.negated(:among(column, values)).selects(entries)
+    :constant(answer) => positions(entries, _ => answer)
+    :negated(part) => {
+      passing = try part.selects(entries)
+      positions(entries, at => not passing.has(at))
+    }
+    :both(a, b) => {
+      (left, right) = (try a.selects(entries), try b.selects(entries))
+      positions(entries, at => left.has(at) and right.has(at))
+    }
+    :either(a, b) => {
+      (left, right) = (try a.selects(entries), try b.selects(entries))
+      positions(entries, at => left.has(at) or right.has(at))
+    }
+  }
+}
+
+fn positions(entries: [Entry], passes: fn(Int) -> Bool) -> List<Int> {
+  var passing = List<Int>()
+  for at in 0..entries.size {
+    if passes(at) { passing.push(at) }
+  }
+
+  passing
+}
+
+// Most drawn filters have a mistake somewhere, and so select nothing. This changes each such part
+// into one that suits the entries.
+pub fn Condition.mended(self, entries: [Entry]) -> Condition {
+  if @selects(entries) is not none { return self }
+  match self {
+    :compare(drawn) => {
+      choices = all_operands().map(right => Comparison { ..drawn, right })
+      suitable = choices.last_where(it => it.kind(entries) is not none)
+      suitable.map(it => Condition.compare(it)) else Condition.constant(true)
+    }
+    :says_yes(_) => :says_yes(:referred_in)
+    :among(column, values) => {
+      :among(column, values.filter(value => equals(column, value).selects(entries) is not none))
+    }
+    :not_among(column, values) => :negated(Condition.among(column, values).mended(entries))
+    :negated(part) => :negated(part.mended(entries))
+    :both(a, b) => :both(a.mended(entries), b.mended(entries))
+    :either(a, b) => :either(a.mended(entries), b.mended(entries))
+    :is_blank(_) | :is_filled(_) | :constant(_) => self
+  }
+}
+
+// A log that has every cell of every column.
+pub fn varied_entries() -> List<Entry> {
+  List.filled_by(Cell.all.size, row => {
+    var choices = [u8(row); 9]
+
+    // Columns with the same cells would otherwise always be equal.
+    for column in [Column.paid, :appealed] { choices[Int(column)] = u8(row + row / 3) }
+    Entry { choices }
+  })
+}
