@@ -22,18 +22,52 @@ table Kind | description: Str {
 // each kind that it's read as.
 type Columns = Map<Text, List<Value>>
 
+// A filter whose names are the keys of the columns that it reads.
+type BoundFilter { filter: Filter, columns: Columns }
+
 // Returns the positions of the rows that pass the filter, in order.
 pub fn select(filter: Filter, log: RequestLog) -> List<Size> {
-  var columns = Columns()
-  bound = bind(filter, log, edit columns)
+  claim if succeeds {
+    BoundFilter.new(filter, log) returns bound
+      and every at in 0..log.rows.size { bound.passes(at) == some(result.has(at)) }
+  }
+
+  // No row is selected twice, and none is made up.
+  claim if succeeds { result.strictly_sorted((a, b) => a < b) }
+  claim if succeeds {
+    every at in result { at < log.rows.size }
+  }
+
+  // It refuses a filter only if that can't be bound, or has no answer for some row.
+  claim if BoundFilter.new(filter, log) returns bound
+      and every at in 0..log.rows.size { bound.passes(at) is not none } {
+    succeeds
+  }
+
+  bound = BoundFilter.new(filter, log)
   var selected = List<Size>()
   for at in 0..log.rows.size {
-    passes = bound.evaluate(name => (try columns.get(name.text))[at], (_, _) => none)
+    invariant selected.strictly_sorted((a, b) => a < b)
+    invariant every earlier in selected { earlier < at }
+    invariant every earlier in 0..at { bound.passes(earlier) == some(selected.has(earlier)) }
+
+    passes = bound.passes(at)
       else fail Unusable { message: "it can't be decided for line {log.rows[at].line} of the log" }
     if passes { selected.push(at) }
   }
 
   selected
+}
+
+fn BoundFilter.new(filter: Filter, log: RequestLog) -> BoundFilter {
+  var columns = Columns()
+  bound = bind(filter, log, edit columns)
+  BoundFilter { filter: bound, columns }
+}
+
+// Returns none if the filter has no answer for the row.
+fn BoundFilter.passes(self, at: Size) -> Bool? {
+  @filter.evaluate(name => (try @columns.get(name.text))[at], (_, _) => none)
 }
 
 // Reads the columns that the filter needs, and returns the filter with their keys as its names.
