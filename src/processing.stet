@@ -25,6 +25,18 @@ spec fn Request.is_pending_after(self, year: Period) -> Bool {
   @received <= year.last and not (@closed is some(day) and day <= year.last)
 }
 
+pub spec fn Request.has_status(self, status: Status, year: Period) -> Bool {
+  match status {
+    :closed => @is_closed_in(year)
+    :pending => @is_pending_after(year)
+  }
+}
+
+// True if the request was closed before the year or received after it.
+pub spec fn Request.is_outside(self, year: Period) -> Bool {
+  @received > year.last or (@closed is some(day) and day < year.first)
+}
+
 spec fn is_processing_day(calendar: Calendar, tolled: [Period], day: Int) -> Bool {
   calendar.is_business_day(day) and every period in tolled { not period.covers(day) }
 }
@@ -33,14 +45,18 @@ spec fn days_taken(calendar: Calendar, tolled: [Period], start: Int, end: Int) -
   range_list(start + 1, end + 1).count(day => is_processing_day(calendar, tolled, day))
 }
 
+// The processing days through the request's closing or the year's end, whichever comes first.
+pub spec fn Request.days_reported(self, year: Period, calendar: Calendar) -> Int {
+  days_taken(calendar, @tolled, @received, min(@closed else year.last, year.last))
+}
+
 // Returns none if the request was closed before the year or received after it.
 pub fn Request.outcome(self, year: Period, calendar: Calendar) -> Outcome? {
+  claim (result is none) == @is_outside(year)
   claim @is_closed_in(year) == (result is some(outcome) and outcome.status == :closed)
   claim @is_pending_after(year) == (result is some(outcome) and outcome.status == :pending)
   claim if result is some(outcome) {
-    outcome.track == @track
-      and outcome.days
-        == days_taken(calendar, @tolled, @received, min(@closed else year.last, year.last))
+    outcome.track == @track and outcome.days == @days_reported(year, calendar)
   }
 
   // A request that was open on any day of the year is never missing from the report.
