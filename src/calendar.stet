@@ -12,8 +12,18 @@ pub spec fn Period.covers(self, day: Int) -> Bool { @first <= day <= @last }
 // Dates begin with the year 0, and a fiscal year starts in the year before its own.
 pub type ReportYear = Int where 1 <= it <= 9999
 
+// A month after the last one belongs to the next year's report.
+spec fn report_year_of(date: time.Date, last_month: time.Month) -> Int {
+  if date.month <= last_month { date.year } else { date.year + 1 }
+}
+
 // Returns the twelve months that end with `last_month` of `year`.
 pub fn year_ending(year: ReportYear, last_month: time.Month) -> Period {
+  // So no date falls between two years' reports, or in both.
+  claim every date: time.Date {
+    result.covers(date.day_number()) == (report_year_of(date, last_month) == year)
+  }
+
   first = if last_month == 12 {
     time.Date { year, month: 1, day: 1 }
   } else {
@@ -21,11 +31,23 @@ pub fn year_ending(year: ReportYear, last_month: time.Month) -> Period {
   }
 
   last = time.YearMonth { year, month: last_month }.last_day()
+  prove every date: time.Date {
+    (first.day_number() <= date.day_number() <= last.day_number())
+      == (report_year_of(date, last_month) == year)
+  } by {
+    time.epoch_day_is_monotonic(date, first)
+    time.epoch_day_is_monotonic(last, date)
+  }
+
   Period { first: first.day_number(), last: last.day_number() }
 }
 
 // Day 2 was a Saturday, and day 3 a Sunday.
 pub spec fn is_weekend(day: Int) -> Bool { day.floor_mod(7) == 2 or day.floor_mod(7) == 3 }
+
+pub proof fn weekends_are_saturdays_and_sundays(date: time.Date) {
+  claim is_weekend(date.day_number()) == (date.weekday() == 6 or date.weekday() == 7)
+}
 
 // A holiday that falls on a weekend, or is listed again, isn't kept, so that subtracting the
 // holidays from the weekdays takes no day away twice.
