@@ -18,3 +18,10 @@ test "a line that isn't one date is refused" {
     message: "each holiday needs a line of its own",
   }
 }
+
+test "a CR by itself can't hide holidays in a comment" {
+  expect parse("2026-01-01\n# Summer\r2026-07-03\r") fails Mistake {
+    line: 2,
+    message: "a line ends with CR, and not with LF or CR LF",
+  }
+}

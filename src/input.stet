@@ -12,6 +12,12 @@ pub fn content_lines(text: Str) -> List<Line> {
   var lines = List<Line>()
   for index, line in text.lines() {
     trimmed = line.trim()
+
+    // What comes after it looks like a line of its own, but would be lost in a comment or a name.
+    if trimmed.has('\r') {
+      fail Mistake { line: index + 1, message: "a line ends with CR, and not with LF or CR LF" }
+    }
+
     if trimmed.is_empty() or trimmed.starts_with("#") { continue }
     lines.push(Line { number: index + 1, text: trimmed })
   }

@@ -16,3 +16,8 @@ test "a line that isn't a filter is refused" {
   expect mistake_in("\nA: fee == 1") == `2: filter "A": expected one = and not two at byte 5`
   expect mistake_in("# none") == "1: there are no filters. To select every request, write All: true"
 }
+
+test "a CR by itself can't hide a filter in a comment" {
+  expect mistake_in("A: true\n# Next\rB: true")
+    == "2: a line ends with CR, and not with LF or CR LF"
+}
