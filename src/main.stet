@@ -41,6 +41,42 @@ fn load<T: Owned>(file: cli.File, parse: fn(Str) -> T fails Mistake) -> T {
 }
 
 fn run(options: Options) {
+  // What's printed is the report on what the three files' readers returned, for the options' year.
+  claim if succeeds {
+    any report.build(log, filters, year, business_days) returned annual {
+      io.printed() == layout.render(annual).bytes
+        and year == calendar.year_ending(options.year, options.last_month)
+        and any request_log.parse(_) returned parsed { identical(parsed, log) }
+        and any saved_filters.parse(_) returned parsed { identical(parsed, filters) }
+        and any holidays.parse(_) returned listed { business_days == Calendar.new(listed) }
+    }
+  }
+
+  // Each reader is given the whole of the file that its option names.
+  claim before request_log.parse(text) {
+    any io.read_text(path, _) returned contents { path == options.log.path() and contents == text }
+  }
+
+  claim before saved_filters.parse(text) {
+    any io.read_text(path, _) returned contents {
+      path == options.filters.path() and contents == text
+    }
+  }
+
+  claim before holidays.parse(text) {
+    any io.read_text(path, _) returned contents {
+      path == options.holidays.path() and contents == text
+    }
+  }
+
+  // Nothing is printed after a mistake, so part of a report can't pass for the whole.
+  claim before io.with_stdout(_) {
+    holidays.parse never failed
+      and saved_filters.parse never failed
+      and request_log.parse never failed
+      and report.build never failed
+  }
+
   year = calendar.year_ending(options.year, options.last_month)
   business_days = Calendar.new(load(options.holidays, holidays.parse))
   filters = load(options.filters, saved_filters.parse)
@@ -61,6 +97,8 @@ fn report_error(exit_code: u8, message: Str) -> u8 {
 }
 
 fn main() -> u8 {
+  claim if result == 0 { run never failed }
+
   options = cli.read<Options>("annual-report") catch e { return cli.report(e) }
   run(options) catch failure {
     return match failure {

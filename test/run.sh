@@ -33,3 +33,10 @@ expect_text err 'no such file or folder'
 
 expect_exit 0 "$PROGRAM" --help
 expect_text out usage
+
+# Not every system has a device that's always full.
+if [ -c /dev/full ]; then
+  to_full_disk() { "$@" > /dev/full; }
+  expect_exit 3 to_full_disk "$PROGRAM" "$example/requests.csv" "$@"
+  expect_text err 'the output is incomplete'
+fi
