@@ -6,6 +6,11 @@ import ./input
 const blanks = ascii_set(" \t")
 
 pub fn parse(text: Str) -> List<Day> {
+  // No holiday is skipped.
+  claim if succeeds {
+    result.size == text.lines().count(line => input.has_content(line))
+  }
+
   input.content_lines(text).map(line => {
     date_end = line.text.find_in(blanks) else line.text.size
 

@@ -7,10 +7,16 @@ pub data Mistake { line: Int, message: Text }
 
 pub data Line { number: Int, text: Str }
 
+pub spec fn has_content(line: [u8]) -> Bool { line.trim().size > 0 and line.trim()[0] != '#' }
+
 // Returns the lines, trimmed, apart from blank ones and comments.
 pub fn content_lines(text: Str) -> List<Line> {
+  claim if succeeds { result.size == text.lines().count(line => has_content(line)) }
+
   var lines = List<Line>()
   for index, line in text.lines() {
+    invariant lines.size == text.lines()[..index].count(earlier => has_content(earlier))
+
     trimmed = line.trim()
 
     // What comes after it looks like a line of its own, but would be lost in a comment or a name.

@@ -1,4 +1,5 @@
 // These tests run the real main on a simulated machine.
+import csv
 import server/scenarios { CommandResult, run_command, start_command, write_file }
 import ./model { Case, Near, Year, expected_report }
 
@@ -47,6 +48,26 @@ test "a mistake is reported with its file and line, and nothing is printed" with
     write_file("holidays.txt", "\n\nEaster")
     expect run_command(arguments)
       == refused(1, `holidays.txt:3: the holiday is "Easter", which isn't a date (YYYY-MM-DD)`)
+  })
+}
+
+test "a bad row stops the report wherever it is, even if it's another year's" with scenarios {
+  (row, message) = each(
+    ("x,,,simple,2020-01-06,2020-01-05,", "the request is closed before it's received"),
+    (
+      "x,,,simple,2030-01-05,,2030-01-07..2030-01-06",
+      "the tolled period 2030-01-07..2030-01-06 ends before it starts",
+    ),
+    ("x,,,Simple,2026-01-05,,", `track is "Simple", which isn't simple, complex or expedited`),
+    ("x,,,simple,2026-01-05,", "{csv.ErrorKind.wrong_cell_count.message()}"),
+  )
+
+  lines: List<Text> = example_log.utf8_lossy().lines().map(line => copy line)
+  with_example(() => {
+    for at in 1..=lines.size {
+      write_file("log.csv", (lines[..at] + [copy row] + lines[at..]).join("\n"))
+      expect run_command(arguments) == refused(1, "log.csv:{at + 1}: {message}")
+    }
   })
 }
 

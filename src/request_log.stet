@@ -15,13 +15,24 @@ pub data Row { line: Int, cells: List<Text>, request: Request }
 
 pub data RequestLog { columns: List<Text>, rows: List<Row> }
 
+spec fn record_count(text: [u8]) -> Int { csv.table_of(text, ',').size }
+
 pub fn parse(text: Str) -> RequestLog {
+  // No row is skipped or read twice. The first record is the header.
+  claim if succeeds {
+    result.rows.size == record_count(csv.without_bom(text, true)) - 1
+  }
+
   read_rows(text) catch csv.ParseError(e) {
     fail Mistake { line: e.line, message: "{e.kind.message()}" }
   }
 }
 
 fn read_rows(text: Str) -> RequestLog {
+  claim if succeeds {
+    result.rows.size == record_count(csv.without_bom(text, true)) - 1
+  }
+
   var reader = csv.named_reader(text, ',')
   reader.rename_columns(name => name.trim())
   for column in required_columns {
@@ -32,6 +43,10 @@ fn read_rows(text: Str) -> RequestLog {
 
   var rows = List<Row>()
   while reader.next() {
+    invariant not reader.is_exact() and reader.separator_byte() == ','
+    invariant 1 + rows.size + record_count(reader.remaining())
+      == record_count(csv.without_bom(text, true))
+
     cells: List<Text> = reader.row.map(cell => copy cell.trim())
     rows.push(Row { line: reader.line, cells, request: parse_request(reader) })
   }

@@ -5,6 +5,11 @@ import ./input { Line, Mistake }
 pub data SavedFilter { name: Text, line: Int, condition: Filter }
 
 pub fn parse(text: Str) -> List<SavedFilter> {
+  // No filter is skipped.
+  claim if succeeds {
+    result.size == text.lines().count(line => input.has_content(line))
+  }
+
   var saved = List<SavedFilter>(), names = Set<Text>()
   for line in input.content_lines(text) {
     filter = parse_line(line)
