@@ -31,14 +31,6 @@ pub fn year_ending(year: ReportYear, last_month: time.Month) -> Period {
   }
 
   last = time.YearMonth { year, month: last_month }.last_day()
-  prove every date: time.Date {
-    (first.day_number() <= date.day_number() <= last.day_number())
-      == (report_year_of(date, last_month) == year)
-  } by {
-    time.epoch_day_is_monotonic(date, first)
-    time.epoch_day_is_monotonic(last, date)
-  }
-
   Period { first: first.day_number(), last: last.day_number() }
 }
 

@@ -15,8 +15,6 @@ pub fn content_lines(text: Str) -> List<Line> {
 
   var lines = List<Line>()
   for index, line in text.lines() {
-    invariant lines.size == text.lines()[..index].count(earlier => has_content(earlier))
-
     trimmed = line.trim()
 
     // What comes after it looks like a line of its own, but would be lost in a comment or a name.

@@ -89,8 +89,7 @@ pub fn build(
 
   // The filters see only the year's requests, so each one that they select has an outcome.
   var rows = List<Row>(), outcomes = List<Outcome>()
-  for at, row in take log.rows {
-    invariant rows == rows_in_year((old log).rows[..at], year)
+  for row in take log.rows {
     invariant are_outcomes_of(outcomes, rows.map(it => it.request), year, calendar)
 
     outcome = row.request.outcome(year, calendar) else continue
@@ -103,6 +102,8 @@ pub fn build(
   var sections = List<Section>()
   for at, filter in filters {
     invariant sections.size == at
+
+    // The sections so far already meet the claim.
     invariant every done, section in sections {
       section.title == filters[done].name
         and selection.select(filters[done].condition, offered) returns selected

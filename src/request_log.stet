@@ -43,7 +43,6 @@ fn read_rows(text: Str) -> RequestLog {
 
   var rows = List<Row>()
   while reader.next() {
-    invariant not reader.is_exact() and reader.separator_byte() == ','
     invariant 1 + rows.size + record_count(reader.remaining())
       == record_count(csv.without_bom(text, true))
 

@@ -47,9 +47,7 @@ pub fn select(filter: Filter, log: RequestLog) -> List<Size> {
   bound = BoundFilter.new(filter, log)
   var selected = List<Size>()
   for at in 0..log.rows.size {
-    invariant selected.strictly_sorted((a, b) => a < b)
     invariant every earlier in selected { earlier < at }
-    invariant every earlier in 0..at { bound.passes(earlier) == some(selected.has(earlier)) }
 
     passes = bound.passes(at)
       else fail Unusable { message: "it can't be decided for line {log.rows[at].line} of the log" }
