@@ -70,6 +70,7 @@ fn run(options: Options) {
   }
 
   // Nothing is printed after a mistake, so part of a report can't pass for the whole.
+  claim never uses Stdout except [io.with_stdout]
   claim before io.with_stdout(_) {
     holidays.parse never failed
       and saved_filters.parse never failed
