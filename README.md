@@ -63,17 +63,35 @@ includes its first and last days. A request that was closed before the year, or 
 isn't offered to the filters, and the report says how many of those there were.
 
 ## What's proved, and what's tested
-These are proved for all inputs:
+These are proved for all inputs. They say that a report is right if one is printed, and not that the
+command never crashes or runs out of memory.
+- The year is exactly the twelve months that end with its last month, and the weekends are exactly
+  the Saturdays and Sundays.
 - A request's days are exactly those in its span that aren't a weekend, a listed holiday or tolled.
   So a day that's tolled twice is left out once, and the result is never negative.
 - A request that was open on any day of the year is closed or pending, as its dates say, and never
-  both.
-- Of the requests that are handed over for a section, each is in exactly one row, the one for its
-  status and track, and the rows' counts add up to their number.
+  both. The filters are offered just those requests. "Left out" counts all the others, so the two
+  add up to the log.
+- There's a section for each filter, in order and under its name, with a row for each status and
+  track. Each request that the filter selects is counted exactly once, in the row for its own status
+  and track and with its own days, and no other request is counted.
 - Each row's figures are right for its requests. The median of an even count is the mean of the two
   middle values, the average is to the nearest hundredth, and the 90th percentile is the actual
   value at the nearest rank.
+- A file that's accepted gives as many requests, holidays or filters as it has rows or lines, not
+  counting the header, blank lines and comments.
+- The command works out the report from the three files and the year that it's given, and prints
+  that report's text. If it finds a mistake, it prints no report and doesn't exit with 0.
 
-These are only tested: reading the three files, which dates are weekends, the year's first and last
-days, choosing a section's requests by its filter, and printing. The tests compare the whole report
-with a day-by-day model on generated logs, damage each file, and run a million requests.
+The proofs stop at these jobs, which are only tested:
+- **What a condition means.** It's proved that a request is selected just when the condition is
+  judged true of it, but not that the judging is right, or which conditions are refused. A separate
+  model of the rules in NOTES.md is compared with it on every comparison among a set of columns and
+  values, and on generated filters and logs.
+- **Reading the options and each row or line,** such as which dates and tolls a row holds, and what
+  counts as a mistake. The tests have examples of each, and damage each file. They're also all that
+  shows that good files are accepted.
+- **Laying the figures out as text.** The tests compare the whole printed report with a day-by-day
+  model, on generated logs for calendar and fiscal years, and at both ends of each month's year.
+
+A script also runs a million requests through the built program.
