@@ -96,6 +96,22 @@ test "a wrong option, or a file that can't be read, exits with 2" with scenarios
   })
 }
 
+test "an option that's given twice is refused, so that no file is ignored" with scenarios {
+  (option, value) = each(
+    ("--holidays", "more-holidays.txt"),
+    ("--filters", "more-filters.txt"),
+    ("--year", "2025"),
+    ("--last-month", "9"),
+  )
+
+  with_example(() => {
+    write_file("more-holidays.txt", "2026-05-25 Memorial Day")
+    write_file("more-filters.txt", "Referred: referred_in")
+    expect run_command("{arguments} --last-month 12 {option} {value}")
+      == refused(2, "{option} was given twice (see --help)")
+  })
+}
+
 test "a reader that goes away ends the tool with 141" with scenarios {
   with_example(() => {
     process = start_command(arguments)
