@@ -23,6 +23,7 @@
    never skipped or guessed at.
 
 ## Other rules
+- An option that's given twice is refused, so several years' holidays have to go in one file.
 - Each row of the log is a request. Nothing looks for duplicates, since the log needn't have ids.
 - Spaces around a cell or a column's name are dropped. Names and tracks are case-sensitive.
 - Lines end with LF or CR LF. A CR by itself between two lines is a mistake, so that a comment can't

@@ -100,7 +100,10 @@ fn report_error(exit_code: u8, message: Str) -> u8 {
 fn main() -> u8 {
   claim if result == 0 { run never failed }
 
-  options = cli.read<Options>("annual-report") catch e { return cli.report(e) }
+  options = cli.read<Options>("annual-report", reject_repeats: true) catch e {
+    return cli.report(e)
+  }
+
   run(options) catch failure {
     return match failure {
       :bad_input(message) => report_error(1, message)
