@@ -19,6 +19,18 @@ test "a line that isn't one date is refused" {
   }
 }
 
+test "a range doesn't pass for one day if its last date is short or mistyped" {
+  line = each(
+    "2026-12-24 to 28",
+    "2026-12-24 through 12/28/2026",
+    "2026-12-28 to 2027-1-2",
+    "2026-11-26 - 2026-11-31",
+    "2026-12-24 Winter break, through Dec 31",
+  )
+
+  expect parse(line) fails Mistake { line: 1, .. }
+}
+
 test "a CR by itself can't hide holidays in a comment" {
   expect parse("2026-01-01\n# Summer\r2026-07-03\r") fails Mistake {
     line: 2,
