@@ -37,3 +37,36 @@ test "a CR by itself can't hide holidays in a comment" {
     message: "a line ends with CR, and not with LF or CR LF",
   }
 }
+
+// Ways that a person might write the last of several days off.
+fn spellings(date: time.Date) -> List<Text> {
+  (year, month, day_of_month) = (date.year, date.month, date.day)
+  [
+    "{date}",
+    "{year}-{month}-{day_of_month}",
+    "{year}{month.zero_pad(2)}{day_of_month.zero_pad(2)}",
+    "{month.zero_pad(2)}-{day_of_month.zero_pad(2)}",
+    "{month}/{day_of_month}/{year}",
+    "{day_of_month}.{month}.{year}",
+    "{month}/{day_of_month}",
+    "{day_of_month}",
+    "the {day_of_month}th",
+    "Dec. {day_of_month}, {year}",
+  ]
+}
+
+type DaysLater = Int where 1 <= it <= 27
+
+test "a line that names a later day is refused, or else that day is a holiday" (
+  first: time.Date,
+  days_later: DaysLater,
+) {
+  last = first.plus_days(days_later) else return
+  for spelling in spellings(last) {
+    for joiner in ["to ", "- ", "–", "..", "& ", "Winter break 2026, through ", "("] {
+      line = "{first} {joiner}{spelling} Office closed"
+      listed = parse(line) catch _ { continue }
+      expect (line, listed.has(last.day_number())) == (line, true)
+    }
+  }
+}
