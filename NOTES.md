@@ -32,7 +32,7 @@
   even in a row from another year.
 - Tolled days outside a request's own dates change nothing.
 - A holiday on a weekend isn't moved, so list the day on which it's observed. A line with a second
-  date is a mistake, so that a range can't pass for one day.
+  date is a mistake, so that a range such as `2026-12-24 to 28` can't pass for one day.
 - The average is rounded to two places, with a half going up. A row with no requests shows dashes.
 - Sections follow the order of the filters. There has to be a filter, and no two may share a name.
 - A filter sees a row as it's written, so `closed` is a date, and not null, for a pending request

@@ -40,7 +40,8 @@ All three are UTF-8, and their dates are YYYY-MM-DD. example/ has one of each.
 | `track` | `simple`, `complex` or `expedited` |
 | `tolled` | the periods when the clock was stopped, if any, as in `2026-03-04..2026-03-10;2026-04-01..`. One with no last day hasn't ended. |
 
-**The holidays** are one date to a line, with a name after a space if you like. Include earlier
+**The holidays** are one date to a line, with a name after a space if you like. A name can't have a
+number, other than a year or the holiday's own day as in `2026-07-04 July 4th`. Include earlier
 years' holidays if a request was open then.
 
 **The filters** are one `NAME: CONDITION` to a line. Here and in the holidays, a line that begins

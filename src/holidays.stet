@@ -13,14 +13,35 @@ pub fn parse(text: Str) -> List<Day> {
 
   input.content_lines(text).map(line => {
     date_end = line.text.find_in(blanks) else line.text.size
+    name = line.text[date_end..]
 
     // In "2026-12-24 to 2026-12-26", the last days would otherwise be lost as part of a name.
-    if has_date(line.text[date_end..]) {
+    if has_date(name) {
       fail input.Mistake { line: line.number, message: "each holiday needs a line of its own" }
     }
 
-    input.parse_day(line.text[..date_end], "the holiday", line.number)
+    day = input.parse_day(line.text[..date_end], "the holiday", line.number)
+    if possible_other_day(name, day) is some(number) {
+      fail input.Mistake {
+        line: line.number,
+        message: "the {number} in the name could mean another day. Give that day a line of its own, or leave the number out",
+      }
+    }
+
+    day
   })
+}
+
+// A range can end in too many ways to list, as in "to 26" and "through 12/26". So this returns any
+// number that isn't a year, or the holiday's own day as in "July 4th".
+fn possible_other_day(name: [u8], holiday: Day) -> Text? {
+  own_day = time.Date.from_day_number(holiday).day
+  for number in name.split_where(byte => not byte.is_digit()) {
+    if number.is_empty() or number.size == "YYYY".size { continue }
+    if number.to_int() != own_day { return number.utf8_lossy() }
+  }
+
+  none
 }
 
 fn has_date(name: [u8]) -> Bool {

@@ -31,6 +31,15 @@ test "a range doesn't pass for one day if its last date is short or mistyped" {
   expect parse(line) fails Mistake { line: 1, .. }
 }
 
+test "a name may have a year or the holiday's own day, but no other number" {
+  name = each("July 4", "- 4th of July", "Sat 04 Jul", "1776–2026")
+  expect parse("2026-07-04 {name}") == [day("2026-07-04")]
+  expect parse("2026-07-03 4th of July (observed)") fails Mistake {
+    line: 1,
+    message: "the 4 in the name could mean another day. Give that day a line of its own, or leave the number out",
+  }
+}
+
 test "a CR by itself can't hide holidays in a comment" {
   expect parse("2026-01-01\n# Summer\r2026-07-03\r") fails Mistake {
     line: 2,
@@ -65,8 +74,8 @@ test "a line that names a later day is refused, or else that day is a holiday" (
   for spelling in spellings(last) {
     for joiner in ["to ", "- ", "–", "..", "& ", "Winter break 2026, through ", "("] {
       line = "{first} {joiner}{spelling} Office closed"
-      listed = parse(line) catch _ { continue }
-      expect (line, listed.has(last.day_number())) == (line, true)
+      is_day_lost = (not parse(line).has(last.day_number())) catch _ { false }
+      expect (line, is_day_lost) == (line, false)
     }
   }
 }
