@@ -38,6 +38,15 @@ test "a blank cell is null" {
   expect selected_by("fee < 1000") == "abd"
 }
 
+test "a no-break space around a cell doesn't hide its request from a filter" {
+  log = request_log.parse(
+    "component,received,closed,track,tolled\n"
+      + "licensing\u{a0},2026-01-05,,simple,\n\u{a0},2026-01-05,,simple,\n"
+  )
+  expect select(filters.parse("component = 'licensing'"), log) == [0]
+  expect select(filters.parse("component = null"), log) == [1]
+}
+
 test "two columns are compared as what they hold" {
   expect selected_by("closed > due") == "b"
   expect selected_by("fee = paid") == "a"
