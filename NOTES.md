@@ -25,7 +25,8 @@
 ## Other rules
 - An option that's given twice is refused, so several years' holidays have to go in one file.
 - Each row of the log is a request. Nothing looks for duplicates, since the log needn't have ids.
-- Spaces around a cell or a column's name are dropped. Names and tracks are case-sensitive.
+- Spaces of any kind, including no-break spaces, are dropped from around a cell, a name or a line.
+  Names and tracks are case-sensitive.
 - Lines end with LF or CR LF. A CR by itself between two lines is a mistake, so that a comment can't
   swallow the holidays or filters after it.
 - A request that's closed before it's received, or a toll that ends before it starts, is a mistake,

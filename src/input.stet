@@ -1,5 +1,6 @@
 // What the readers of the input files share.
 import time
+import unicode
 import ./calendar { Day }
 
 // Something wrong on a line of an input file.
@@ -7,7 +8,9 @@ pub data Mistake { line: Int, message: Text }
 
 pub data Line { number: Int, text: Str }
 
-pub spec fn has_content(line: [u8]) -> Bool { line.trim().size > 0 and line.trim()[0] != '#' }
+pub spec fn has_content(line: Str) -> Bool {
+  unicode.trim(line).size > 0 and unicode.trim(line)[0] != '#'
+}
 
 // Returns the lines, trimmed, apart from blank ones and comments.
 pub fn content_lines(text: Str) -> List<Line> {
@@ -15,7 +18,7 @@ pub fn content_lines(text: Str) -> List<Line> {
 
   var lines = List<Line>()
   for index, line in text.lines() {
-    trimmed = line.trim()
+    trimmed = unicode.trim(line)
 
     // What comes after it looks like a line of its own, but would be lost in a comment or a name.
     if trimmed.has('\r') {

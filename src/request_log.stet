@@ -1,6 +1,7 @@
 // Reads the request log, a CSV file with one row for each request.
 import csv
 import time
+import unicode
 import ./calendar { Day, Period }
 import ./input { Mistake, parse_day }
 import ./processing { Request, Track }
@@ -34,7 +35,7 @@ fn read_rows(text: Str) -> RequestLog {
   }
 
   var reader = csv.named_reader(text, ',')
-  reader.rename_columns(name => name.trim())
+  reader.rename_columns(name => unicode.trim(name))
   for column in required_columns {
     if not reader.names.has(column) {
       fail Mistake { line: reader.line, message: "there's no column named \"{column}\"" }
@@ -46,7 +47,7 @@ fn read_rows(text: Str) -> RequestLog {
     invariant 1 + rows.size + record_count(reader.remaining())
       == record_count(csv.without_bom(text, true))
 
-    cells: List<Text> = reader.row.map(cell => copy cell.trim())
+    cells: List<Text> = reader.row.map(cell => copy unicode.trim(cell))
     rows.push(Row { line: reader.line, cells, request: parse_request(reader) })
   }
 
@@ -54,7 +55,7 @@ fn read_rows(text: Str) -> RequestLog {
 }
 
 fn required_cell(reader: csv.Reader, column: Str) -> Str {
-  (reader.get(column) else panic("the header has every required column")).trim()
+  unicode.trim(reader.get(column) else panic("the header has every required column"))
 }
 
 fn parse_request(reader: csv.Reader) -> Request {
@@ -74,7 +75,7 @@ fn parse_request(reader: csv.Reader) -> Request {
 
   var tolled = List<Period>()
   for period in required_cell(reader, "tolled").split(';') {
-    if not period.is_blank() { tolled.push(parse_toll(period.trim(), line)) }
+    if not period.is_blank() { tolled.push(parse_toll(unicode.trim(period), line)) }
   }
 
   Request { track, received, closed, tolled }
@@ -87,9 +88,9 @@ fn parse_toll(text: Str, line: Int) -> Period {
     message: "a tolled period is \"{text}\", which isn't FIRST..LAST or FIRST..",
   }
 
-  first = parse_day(start.trim(), "a tolled period's first day", line)
+  first = parse_day(unicode.trim(start), "a tolled period's first day", line)
   if end.is_empty() { return Period { first, last: end_of_time } }
-  last = parse_day(end.trim(), "a tolled period's last day", line)
+  last = parse_day(unicode.trim(end), "a tolled period's last day", line)
   if last < first {
     fail Mistake { line, message: "the tolled period {text} ends before it starts" }
   }

@@ -27,6 +27,17 @@ test "a request may have several tolled periods, and one may be open" {
     == [period("2026-01-06", "2026-01-07"), period("2026-02-02", "9999-12-31")]
 }
 
+test "any kind of space is dropped from around a name, a cell or a toll's dates" {
+  space = each(" ", "\t", "\u{a0}", "\u{202f}", "\u{3000}")
+  text = "_note_,_received_,_closed_,_track_,_tolled_\n"
+    + "_a b_,_2026-01-05_,_,_simple_,_2026-01-06_.._2026-01-07_;_2026-02-02.._;_"
+  log = parse(text.replace("_", space))
+  plain = parse(text.replace("_", ""))
+  expect log.columns == plain.columns
+  expect log.rows[0].cells[..4] == ["a b", "2026-01-05", "", "simple"]
+  expect log.rows[0].request == plain.rows[0].request
+}
+
 test "a log may have no requests, but it needs its columns" {
   expect parse(header).rows.is_empty()
   expect mistake_in("") == `1: there's no column named "received"`

@@ -1,5 +1,6 @@
 // Reads the report's saved filters, where each line is NAME: CONDITION.
 import filters { Filter }
+import unicode
 import ./input { Line, Mistake }
 
 pub data SavedFilter { name: Text, line: Int, condition: Filter }
@@ -38,12 +39,12 @@ pub fn mistake(line: Int, name: Str, message: Str) -> Mistake {
 fn parse_line(line: Line) -> SavedFilter {
   (label, some(source)) = line.text.cut(':')
     else fail Mistake { line: line.number, message: "expected NAME: CONDITION" }
-  name = label.trim()
+  name = unicode.trim(label)
   if name.is_empty() {
     fail Mistake { line: line.number, message: "the filter has no name" }
   }
 
-  condition = filters.parse(source.trim()) catch e {
+  condition = filters.parse(unicode.trim(source)) catch e {
     fail mistake(line.number, name, e.public_message())
   }
 

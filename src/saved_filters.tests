@@ -17,6 +17,12 @@ test "a line that isn't a filter is refused" {
   expect mistake_in("# none") == "1: there are no filters. To select every request, write All: true"
 }
 
+test "a no-break space doesn't make a comment a filter, or one name two" {
+  expect parse("\u{a0}# Old: true\n\u{a0}\nA:\u{a0}true").map(filter => filter.name) == ["A"]
+  expect mistake_in("A: true\nA\u{a0}: false")
+    == `2: filter "A": an earlier filter has the same name`
+}
+
 test "a CR by itself can't hide a filter in a comment" {
   expect mistake_in("A: true\n# Next\rB: true")
     == "2: a line ends with CR, and not with LF or CR LF"
