@@ -18,6 +18,15 @@ printf 'All: true\nFirst four: id < 4\n' > filters.txt
 expect_line ' Simple 1000000 2.0 2.00 0 4 4'
 expect_line ' Simple 4 1.5 1.50 0 3 3'
 
+# A filter may list thousands of requests. Comparing each row with each of them would take minutes.
+awk 'BEGIN {
+  printf "Listed: id in (0"
+  for (n = 1; n < 10000; n++) printf ", %d", n * 7919 % 10000 * 99
+  print ")"
+}' > lists.txt
+(ulimit -t 60; "$PROGRAM" log.csv --filters lists.txt --holidays holidays.txt --year 2026 > out)
+expect_line ' Simple 10000 2.0 2.00 0 4 4'
+
 # These are pending through all 521,775 weeks that dates can name. The last one is tolled on every
 # day, by 100,000 periods that overlap.
 awk 'BEGIN {
