@@ -76,6 +76,22 @@ test "a mistake is reported even where it wouldn't change the answer" {
   }
 }
 
+test "a list selects what comparing with each of its values does" (choices: List<u8>) {
+  (column, literals) = each(
+    ("fee", "9 9.0 25.5 2.55e1 100 -1 1e30 '9' '25.5' '100' ''"),
+    ("due", "2026-01-20 2026-02-20T00:00:00Z 2026-04-20T00:00:01Z 2026-04-19 '2026-04-20'"),
+    ("referred_in", "true false 'no' 'yes' 'Yes'"),
+    ("code", "'007' '7' 'x' 'X' 7"),
+    ("closed", "2026-01-09 2026-03-02 2026-03-03 '2026-01-09'"),
+    ("9", "9 9.0 10 '9'"),
+  )
+
+  pool = literals.words().list()
+  values = ([u8(0)] + choices).map(choice => pool[Int(choice) % pool.size])
+  expect selected_by("{column} in ({values.join(", ")})")
+    == selected_by(values.map(value => "{column} = {value}").join(" or "))
+}
+
 test "a filter may be nested as deeply as it can be parsed" {
   expect selected_by("not ".repeat(98) + "fee in (9, 100)") == "ad"
   expect selected_by("(false or true and ".repeat(99) + "fee in (9, 100)" + ")".repeat(99)) == "ad"

@@ -18,14 +18,21 @@ printf 'All: true\nFirst four: id < 4\n' > filters.txt
 expect_line ' Simple 1000000 2.0 2.00 0 4 4'
 expect_line ' Simple 4 1.5 1.50 0 3 3'
 
-# A filter may list thousands of requests. Comparing each row with each of them would take minutes.
-awk 'BEGIN {
-  printf "Listed: id in (0"
-  for (n = 1; n < 10000; n++) printf ", %d", n * 7919 % 10000 * 99
-  print ")"
-}' > lists.txt
-(ulimit -t 60; "$PROGRAM" log.csv --filters lists.txt --holidays holidays.txt --year 2026 > out)
-expect_line ' Simple 10000 2.0 2.00 0 4 4'
+# A filter may list thousands of values, of any kind and in any order. Comparing each row with each
+# of them would take minutes. The arguments are the test, a value's format and the expected line.
+expect_quick_list() {
+  awk -v test="$1" -v format="$2" 'BEGIN {
+    printf "Listed: %s (" format, test, 0
+    for (n = 1; n < 10000; n++) printf ", " format, n * 7919 % 10000
+    print ")"
+  }' > list.txt
+  (ulimit -t 60; "$PROGRAM" log.csv --filters list.txt --holidays holidays.txt --year 2026 > out)
+  expect_line "$3"
+}
+
+expect_quick_list 'id not in' '"%d"' ' Simple 990000 2.0 2.00 0 4 4'
+expect_quick_list 'id in' '%d' ' Simple 10000 2.0 2.00 0 4 4'
+expect_quick_list 'closed in' '%04d-01-08' ' Simple 200000 3.0 3.00 3 3 3'
 
 # These are pending through all 521,775 weeks that dates can name. The last one is tolled on every
 # day, by 100,000 periods that overlap.
