@@ -18,9 +18,18 @@ table Kind | description: Str {
   text     | "text"
 }
 
-// The columns that a filter reads, each with a value for every row. A column has an entry for
-// each kind that it's read as.
-type Columns = Map<Text, List<Value>>
+// For every row, either its cell's value or whether an `in` lists that value.
+type Column = cells(List<Value>) | is_listed(List<Bool>)
+
+fn Column.value(self, at: Size) -> Value {
+  match self {
+    :cells(values) => values[at]
+    :is_listed(answers) => :bool(answers[at])
+  }
+}
+
+// The columns that a filter reads. One of the log's has an entry for each kind that it's read as.
+type Columns = Map<Text, Column>
 
 // A filter whose names are the keys of the columns that it reads.
 type BoundFilter { filter: Filter, columns: Columns }
@@ -65,7 +74,7 @@ fn BoundFilter.new(filter: Filter, log: RequestLog) -> BoundFilter {
 
 // Returns none if the filter has no answer for the row.
 fn BoundFilter.passes(self, at: Size) -> Bool? {
-  @filter.evaluate(name => (try @columns.get(name.text))[at], (_, _) => none)
+  @filter.evaluate(name => (try @columns.get(name.text)).value(at), (_, _) => none)
 }
 
 // Reads the columns that the filter needs, and returns the filter with their keys as its names.
@@ -80,12 +89,13 @@ fn bind(filter: Filter, log: RequestLog, edit columns: Columns) -> Filter {
       bound_left = bind_operand(left, kind, log, edit columns)
       :compare(bound_left, comparison, bind_operand(right, kind, log, edit columns))
     }
-    :one_of(operand, values) => {
-      if values.is_empty() {
-        return :one_of(bind_operand(operand, :text, log, edit columns), [])
-      }
-
-      choices = values.map(value => Filter.compare(operand, :equal, :value(value)))
+    :one_of(:field(name), values) => {
+      key = "list {columns.size}"
+      columns[key] = :is_listed(look_up_cells(name, values, log))
+      filters.compare(key, :equal, :bool(true))
+    }
+    :one_of(constant, values) => {
+      choices = values.map(value => Filter.compare(constant, :equal, :value(value)))
       bind(:any_of(choices), log, edit columns)
     }
     :exists(name, _) => fail Unusable {
@@ -97,20 +107,45 @@ fn bind(filter: Filter, log: RequestLog, edit columns: Columns) -> Filter {
 fn bind_operand(operand: Operand, kind: Kind, log: RequestLog, edit columns: Columns) -> Operand {
   match operand {
     :value(value) => {
-      if kind_of(value) != kind {
-        fail Unusable {
-          message: "it has {kind_of(value).description} in place of {kind.description}",
-        }
-      }
-
+      check_kind(value, kind)
       operand
     }
     :field(name) => {
       column = find_column(name, log)
       key = "{kind.name} {column}"
-      if not columns.has(key) { columns[key] = read_column(column, kind, log) }
+      if not columns.has(key) { columns[key] = :cells(read_column(column, kind, log)) }
       :field(Name { text: key })
     }
+  }
+}
+
+// Returns whether each row's cell equals one of the values. A list may hold thousands of ids, so
+// it's sorted and searched, and not compared with each cell in full.
+fn look_up_cells(name: Name, values: [Value], log: RequestLog) -> List<Bool> {
+  column = find_column(name, log)
+  var is_listed = List.filled(log.rows.size, false)
+  var by_kind = values.group_by(value => kind_to_compare(:field(name), :equal, :value(value), log))
+  for kind, edit choices in by_kind {
+    for choice in choices { check_kind(choice, kind) }
+    choices.sort_with((a, b) => holds(a, :less, b))
+    for at, cell in read_column(column, kind, log) {
+      nearest = choices.get(choices.partition_point(choice => holds(choice, :less, cell)))
+      if nearest is some(choice) and holds(choice, :equal, cell) { is_listed[at] = true }
+    }
+  }
+
+  is_listed
+}
+
+// Compares two values as a filter does, so that 9 equals 9.00.
+fn holds(left: Value, comparison: Comparison, right: Value) -> Bool {
+  Filter.compare(:value(left), comparison, :value(right)).evaluate(_ => none, (_, _) => none)
+    else panic("values of one kind can be compared")
+}
+
+fn check_kind(value: Value, kind: Kind) {
+  if kind_of(value) != kind {
+    fail Unusable { message: "it has {kind_of(value).description} in place of {kind.description}" }
   }
 }
 
