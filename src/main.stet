@@ -100,6 +100,13 @@ fn report_error(exit_code: u8, message: Str) -> u8 {
 fn main() -> u8 {
   claim if result == 0 { run never failed }
 
+  // Once the options are read, 0 means that the report on those very options was printed.
+  claim if result == 0 and cli.read<Options> never failed {
+    any cli.read<Options> returned parsed {
+      any run(given) returned _ { identical(parsed, given) }
+    }
+  }
+
   options = cli.read<Options>("annual-report", reject_repeats: true) catch e {
     return cli.report(e)
   }
