@@ -10,6 +10,18 @@
 - **How many days has a pending request taken?** Here it's counted through the year's last day, even
   if the log shows that it was closed later.
 - **Is the year a calendar year?** It is unless `--last-month` makes it a fiscal year.
+- **What about a year that isn't over?** Pending requests are counted through its last day, even if
+  that's still to come. The other choice is to refuse it, or to take an "as of" date.
+- **Should a log that looks wrong be refused?** These are accepted without a warning: the same row
+  twice, a toll that's outside its request's dates, a toll with no end on a closed request, and a
+  last line with no line ending. That line may have been cut short, and have lost its tolls.
+- **Should the holidays have to cover each year that's counted?** Here they don't, so last year's
+  file gives days that are too high, without a warning.
+- **How strict should a holiday's name be?** `2026-07-03 4th of July (observed)` is refused, since
+  the 4 could end a range. A range without a number, such as `2026-12-24 until Monday`, is one day.
+- **Should a filter that's probably a slip be refused?** Here `track = 'Simple'` and
+  `component = ''` select nothing, `fee > '10'` compares text and so selects a fee of 9, and
+  `#1 priority: true` is a comment. `fee = paid` stops matching 9 with 9.00 once any cell is `n/a`.
 
 ## Rules that must always hold
 1. A request's processing days are the business days from its receipt to its closing. No weekend,
