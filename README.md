@@ -64,8 +64,9 @@ includes its first and last days. A request that was closed before the year, or 
 isn't offered to the filters, and the report says how many of those there were.
 
 ## What's proved, and what's tested
-These are proved for all inputs. They say that a report is right if one is printed, and not that the
-command never crashes or runs out of memory.
+These are proved for all inputs. They're about the figures, once the files have been read and each
+condition judged, and those jobs are only tested. Nothing proves that the command never crashes or
+runs out of memory.
 - The year is exactly the twelve months that end with its last month, and the weekends are exactly
   the Saturdays and Sundays.
 - A request's days are exactly those in its span that aren't a weekend, a listed holiday or tolled.
@@ -95,4 +96,5 @@ The proofs stop at these jobs, which are only tested:
 - **Laying the figures out as text.** The tests compare the whole printed report with a day-by-day
   model, on generated logs for calendar and fiscal years, and at both ends of each month's year.
 
-A script also runs a million requests through the built program.
+A script also runs a million requests through the built program, with filters that list 10,000
+values.
