@@ -79,6 +79,28 @@ test "a filter that doesn't suit the log stops the whole report" with scenarios 
   })
 }
 
+// These begin a log, and hold a holiday, for the tests of slips that would change the figures.
+const fee_header = "id,track,received,closed,tolled,fee\n"
+const new_year = "2026-01-01 New Year's Day\n"
+
+fn run_on(log: [u8], filters: [u8], holidays: [u8], options: Str = "") -> CommandResult {
+  write_file("log.csv", log)
+  write_file("filters.txt", filters)
+  write_file("holidays.txt", holidays)
+  run_command("{arguments} {options}")
+}
+
+test "a year in which a request was open needs a holiday, whatever is selected" with scenarios {
+  log = fee_header
+    + "26-001,simple,2026-01-05,2026-01-09,,9\n25-104,complex,2025-12-15,2026-01-09,,\n"
+  with_example(() => {
+    expect run_on(log, "Simple: track = 'simple'\n", new_year) == refused(
+      1,
+      "log.csv:3: the request was open in 2025, but no holiday is listed in that year",
+    )
+  })
+}
+
 test "a filter's name can't send control characters to the terminal" with scenarios {
   with_example(() => {
     write_file("filters.txt", "A\u{1b}[2J: true")
