@@ -1,7 +1,8 @@
 // Reads the list of holidays, where each line is a date, and then a name if it has one.
 import time
-import ./calendar { Day }
+import ./calendar { Day, Period, year_of }
 import ./input
+import ./request_log { Row }
 
 const blanks = ascii_set(" \t")
 
@@ -51,4 +52,16 @@ fn has_date(name: [u8]) -> Bool {
   }
 
   false
+}
+
+// True unless a reported request was open on a day whose calendar year has no holiday. An empty
+// list means that there are none.
+pub spec fn cover_open_days(listed: [Day], rows: [Row], year: Period) -> Bool {
+  listed.size == 0 or every row in rows {
+    every day: Day {
+      if row.request.was_open_on(day, year) {
+        any holiday in listed { year_of(holiday) == year_of(day) }
+      }
+    }
+  }
 }

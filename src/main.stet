@@ -78,6 +78,19 @@ fn run(options: Options) {
       and report.build never failed
   }
 
+  // No report counts the days of a year whose holidays were forgotten.
+  claim before io.with_stdout(_) {
+    any request_log.parse(_) returned log {
+      any holidays.parse(_) returned listed {
+        holidays.cover_open_days(
+          listed,
+          log.rows,
+          calendar.year_ending(options.year, options.last_month),
+        )
+      }
+    }
+  }
+
   year = calendar.year_ending(options.year, options.last_month)
   business_days = Calendar.new(load(options.holidays, holidays.parse))
   filters = load(options.filters, saved_filters.parse)

@@ -1,7 +1,8 @@
 // These tests run the real main on a simulated machine.
 import csv
+import time
 import server/scenarios { CommandResult, run_command, start_command, write_file }
-import ./model { Case, Near, Year, expected_report }
+import ./model { Case, Near, Year, expected_mistake, expected_report }
 
 const example_log: [u8] = embed "../example/requests.csv"
 const example_filters: [u8] = embed "../example/filters.txt"
@@ -146,16 +147,30 @@ fn without_padding(report: Str) -> Text {
   report.lines().map(line => line.words().list().join(" ") + "\n").join("")
 }
 
-fn expect_model_report(options: Str, year: Year, cases: [Case], days_off: [Near]) {
-  holidays = days_off.map(near => near.date(year))
+fn expect_model_answer(options: Str, year: Year, cases: [Case], holidays: [time.Date]) {
   header = "received,closed,track,tolled,component,referred_in\n"
-  scenarios.run(main, autostart: false, () => {
-    write_file("log", header + cases.map(case => case.row(year)).join(""))
-    write_file("holidays", holidays.map(date => "{date}\n").join(""))
-    write_file("filters", "All: true\nLicensing: component = 'licensing' and not referred_in")
-    ran = run_command("log --filters filters --holidays holidays {options}")
+  write_file("log", header + cases.map(case => case.row(year)).join(""))
+  write_file("holidays", holidays.map(date => "{date}\n").join(""))
+  write_file("filters", "All: true\nLicensing: component = 'licensing' and not referred_in")
+  ran = run_command("log --filters filters --holidays holidays {options}")
+  if expected_mistake(cases, year, holidays) is some(mistake) {
+    expect ran == refused(1, "log:{mistake}")
+  } else {
     expect (ran.exit_code, ran.stderr) == (0, "")
     expect without_padding(ran.stdout) == expected_report(cases, year, holidays)
+  }
+}
+
+// A drawn input often has a mistake, so it's run again without any, to compare its figures too.
+fn expect_model_report(options: Str, year: Year, cases: [Case], days_off: [Near]) {
+  holidays = days_off.map(near => near.date(year))
+  forgotten = cases
+    .flat_map(case => case.missing_years(year, holidays))
+    .map(missing => time.Date { year: missing, month: 7, day: 4 })
+  expect expected_mistake(cases, year, holidays + forgotten) is none
+  scenarios.run(main, autostart: false, () => {
+    expect_model_answer(options, year, cases, holidays)
+    expect_model_answer(options, year, cases, holidays + forgotten)
   })
 }
 

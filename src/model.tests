@@ -92,6 +92,29 @@ fn Case.outcome(self, year: Year, holidays: [Date]) -> (Bool, Int)? {
   (is_closed, days)
 }
 
+// Returns the calendar years that the request needs a holiday in, and that have none.
+pub fn Case.missing_years(self, year: Year, holidays: [Date]) -> List<time.Year> {
+  if holidays.is_empty() or @outcome(year, holidays) is none { return [] }
+  (received, closed) = span(@a, @b, year)
+  var years = List<time.Year>()
+  for date in received.through(year.last()) {
+    if date <= (closed else date) { years.push_unique(date.year) }
+  }
+
+  years.filter(number => not holidays.any(holiday => holiday.year == number))
+}
+
+// Returns the line of the log that stops the report, and why.
+pub fn expected_mistake(cases: [Case], year: Year, holidays: [Date]) -> Text? {
+  for at, case in cases {
+    if case.missing_years(year, holidays).first() is some(missing) {
+      return "{at + 2}: the request was open in {missing}, but no holiday is listed in that year"
+    }
+  }
+
+  none
+}
+
 fn figures(values: [Int]) -> Text {
   if values.is_empty() { return "0 - - - - -" }
   sorted = values.sorted()

@@ -37,6 +37,12 @@ pub spec fn Request.is_outside(self, year: Period) -> Bool {
   @received > year.last or (@closed is some(day) and day < year.first)
 }
 
+// True if the request is in the year's report, and was open on the day. Days after the year don't
+// count.
+pub spec fn Request.was_open_on(self, day: Int, year: Period) -> Bool {
+  not @is_outside(year) and @received <= day <= min(@closed else year.last, year.last)
+}
+
 spec fn is_processing_day(calendar: Calendar, tolled: [Period], day: Int) -> Bool {
   calendar.is_business_day(day) and every period in tolled { not period.covers(day) }
 }
