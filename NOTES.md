@@ -15,8 +15,6 @@
 - **Should a log that looks wrong be refused?** These are accepted without a warning: the same row
   twice, a toll that's outside its request's dates, a toll with no end on a closed request, and a
   last line with no line ending. That line may have been cut short, and have lost its tolls.
-- **Should the holidays have to cover each year that's counted?** Here they don't, so last year's
-  file gives days that are too high, without a warning.
 - **How strict should a holiday's name be?** `2026-07-03 4th of July (observed)` is refused, since
   the 4 could end a range. A range without a number, such as `2026-12-24 until Monday`, is one day.
 - **Should a filter that's probably a slip be refused?** Here `track = 'Simple'` and
@@ -33,6 +31,8 @@
 5. The 90th percentile is the value at the nearest rank, so it's an actual request's value.
 6. A row, a holiday or a filter that can't be understood stops the report and says where it is. It's
    never skipped or guessed at.
+7. No report is printed if a reported request was open in a calendar year with no listed holiday,
+   unless none is listed at all.
 
 ## Other rules
 - An option that's given twice is refused, so several years' holidays have to go in one file.
@@ -44,8 +44,9 @@
 - A request that's closed before it's received, or a toll that ends before it starts, is a mistake,
   even in a row from another year.
 - Tolled days outside a request's own dates change nothing.
-- A holiday on a weekend isn't moved, so list the day on which it's observed. A line with a second
-  date is a mistake, so that a range such as `2026-12-24 to 28` can't pass for one day.
+- A holiday on a weekend isn't moved, so list the day on which it's observed. It still counts as its
+  year's one listed holiday. A line with a second date is a mistake, so that a range such as
+  `2026-12-24 to 28` can't pass for one day.
 - The average is rounded to two places, with a half going up. A row with no requests shows dashes.
 - Sections follow the order of the filters. There has to be a filter, and no two may share a name.
 - A filter sees a row as it's written, so `closed` is a date, and not null, for a pending request

@@ -41,8 +41,13 @@ All three are UTF-8, and their dates are YYYY-MM-DD. example/ has one of each.
 | `tolled` | the periods when the clock was stopped, if any, as in `2026-03-04..2026-03-10;2026-04-01..`. One with no last day hasn't ended. |
 
 **The holidays** are one date to a line, with a name after a space if you like. A name can't have a
-number, other than a year or the holiday's own day as in `2026-07-04 July 4th`. Include earlier
-years' holidays if a request was open then.
+number, other than a year or the holiday's own day as in `2026-07-04 July 4th`.
+
+List at least one holiday in each calendar year in which a reported request was open, from its
+receipt through its closing, or through the year's last day if it's pending. Otherwise the first such
+request is a mistake, even if no filter selects it, and the message gives its earliest missing year.
+**A year that's only partly listed can't be noticed.** A file with no dates means that there are no
+holidays.
 
 **The filters** are one `NAME: CONDITION` to a line. Here and in the holidays, a line that begins
 with `#` is a comment.

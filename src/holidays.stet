@@ -1,4 +1,5 @@
-// Reads the list of holidays, where each line is a date, and then a name if it has one.
+// Reads the list of holidays, where each line is a date, and then a name if it has one, and checks
+// that it has the years that the log needs.
 import time
 import ./calendar { Day, Period, year_of }
 import ./input
@@ -64,4 +65,79 @@ pub spec fn cover_open_days(listed: [Day], rows: [Row], year: Period) -> Bool {
       }
     }
   }
+}
+
+// Fails on the log's line for the first request that was open in a year with no holiday.
+pub fn check_years(listed: [Day], rows: [Row], year: Period) {
+  claim succeeds == cover_open_days(listed, rows, year)
+
+  if listed.is_empty() { return }
+
+  missing = missing_years(listed)
+  for row in rows {
+    open = row.request.open_period(year) else continue
+    if earliest_in(open, missing) is some(earliest) {
+      fail input.Mistake {
+        line: row.line,
+        message: "the request was open in {earliest}, but no holiday is listed in that year",
+      }
+    }
+  }
+}
+
+// Returns the earliest of the years that has a day of the period. A period may span thousands of
+// years, so this searches, and doesn't step through them.
+fn earliest_in(period: Period, years: [time.Year]) -> time.Year? {
+  proved require years.strictly_sorted((a, b) => a < b)
+  claim every day: Day {
+    if period.covers(day) and years.has(year_of(day)) {
+      result is some(found) and found <= year_of(day)
+    }
+  }
+
+  claim if result is some(found) {
+    years.has(found) and any day: Day { period.covers(day) and year_of(day) == found }
+  }
+
+  prove every day: Day {
+    if period.covers(day) {
+      year_of(period.first) <= year_of(day) <= year_of(period.last)
+    }
+  } by {
+    calendar.years_keep_order(period.first, day)
+    calendar.years_keep_order(day, period.last)
+  }
+
+  first_year = year_of(period.first)
+  found = try years.get(years.partition_point(year => year < first_year))
+  if found > year_of(period.last) { return none }
+  spec new_year: Day = time.Date { year: found, month: 1, day: 1 }.day_number()
+  spec shared_day: Day = max(period.first, new_year)
+  proof time.epoch_day_round_trip(time.Date { year: found, month: 1, day: 1 })
+  proof time.date_round_trip_from_day(period.last)
+  proof time.epoch_day_is_monotonic(time.Date.from_day_number(period.last), time.Date {
+    year: found,
+    month: 1,
+    day: 1,
+  })
+
+  proof calendar.years_keep_order(new_year, period.first)
+  prove period.covers(shared_day) and year_of(shared_day) == found
+  found
+}
+
+// A holiday on a weekend counts too, though a Calendar doesn't keep it.
+fn missing_years(listed: [Day]) -> List<time.Year> {
+  claim result.strictly_sorted((a, b) => a < b)
+  claim every year: time.Year {
+    result.has(year) == every holiday in listed { year_of(holiday) != year }
+  }
+
+  listed_years = Set.of(listed.map(holiday => year_of(holiday)))
+  var missing = List<time.Year>()
+  for year in 0..10_000 {
+    if not listed_years.has(year) { missing.push(year) }
+  }
+
+  missing
 }

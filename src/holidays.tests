@@ -1,4 +1,4 @@
-import ./helpers { day }
+import ./helpers { day, year_2026 }
 import ./input { Mistake }
 
 test "names, comments and blank lines are passed over" {
@@ -78,4 +78,27 @@ test "a line that names a later day is refused, or else that day is a holiday" (
       expect (line, is_day_lost) == (line, false)
     }
   }
+}
+
+// Each span is a row's RECEIVED,CLOSED, and the report is for 2026.
+fn check_spans(listed: Str, spans: [Str]) {
+  rows = spans.map(span => "{span},simple,\n").join("")
+  log = request_log.parse("received,closed,track,tolled\n" + rows)
+  check_years(parse(listed.replace(" ", "\n")), log.rows, year_2026())
+}
+
+test "the first request that lacks holidays is reported, with its earliest missing year" {
+  spans: List<Str> = ["2026-01-05,", "2021-12-31,2026-01-02", "2019-01-01,"]
+  expect check_spans("2026-01-01 2021-01-01 2024-01-01 2022-07-04", spans) fails Mistake {
+    line: 3,
+    message: "the request was open in 2023, but no holiday is listed in that year",
+  }
+}
+
+test "no holiday is needed for a request that's left out, or for a day after the year" {
+  check_spans("2026-01-01", ["2024-03-04,2025-12-31", "2027-01-01,", "2026-12-21,2027-01-05"])
+}
+
+test "a holiday on a weekend is enough for its year, and an empty list for every year" {
+  check_spans(each("2025-12-27 2026-07-04", ""), ["2025-12-15,"])
 }

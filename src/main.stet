@@ -92,10 +92,14 @@ fn run(options: Options) {
   }
 
   year = calendar.year_ending(options.year, options.last_month)
-  business_days = Calendar.new(load(options.holidays, holidays.parse))
+  days_off = load(options.holidays, holidays.parse)
   filters = load(options.filters, saved_filters.parse)
   log = load(options.log, request_log.parse)
-  annual = report.build(log, filters, year, business_days) catch mistake {
+  holidays.check_years(days_off, log.rows, year) catch mistake {
+    fail mistake_in(options.log, mistake)
+  }
+
+  annual = report.build(log, filters, year, Calendar.new(days_off)) catch mistake {
     fail mistake_in(options.filters, mistake)
   }
 

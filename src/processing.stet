@@ -56,6 +56,14 @@ pub spec fn Request.days_reported(self, year: Period, calendar: Calendar) -> Int
   days_taken(calendar, @tolled, @received, min(@closed else year.last, year.last))
 }
 
+// Returns the days from the request's receipt through its closing or the year's end, or none if
+// it's another year's.
+pub fn Request.open_period(self, year: Period) -> Period? {
+  last = min(@closed else year.last, year.last)
+  if @received > year.last or last < year.first { return none }
+  Period { first: @received, last }
+}
+
 // Returns none if the request was closed before the year or received after it.
 pub fn Request.outcome(self, year: Period, calendar: Calendar) -> Outcome? {
   claim (result is none) == @is_outside(year)
@@ -70,13 +78,8 @@ pub fn Request.outcome(self, year: Period, calendar: Calendar) -> Outcome? {
     if year.covers(day) and @received <= day <= (@closed else day) { result is not none }
   }
 
-  if @received > year.last { return none }
-  (status, end) = match @closed {
-    some(day) if day < year.first => return none
-    some(day) if day <= year.last => (Status.closed, day)
-    else => (Status.pending, year.last)
-  }
-
+  end = (try @open_period(year)).last
+  status: Status = if @closed == end { :closed } else { :pending }
   Outcome { status, track: @track, days: processing_days(calendar, @tolled, @received, end) }
 }
 

@@ -46,3 +46,8 @@ awk 'BEGIN {
 "$PROGRAM" log.csv --filters filters.txt --holidays holidays.txt --year 9999 > out
 expect_line ' Complex 100000 2608875.0 2608875.00 2608875 2608875 2608875'
 expect_line ' Expedited 1 0.0 0.00 0 0 0'
+
+# Each of those requests needs a holiday in all 10,000 years. Christmas is on a weekday in 7,150.
+awk 'BEGIN { for (year = 0; year < 10000; year++) printf "%04d-12-25\n", year }' > holidays.txt
+"$PROGRAM" log.csv --filters filters.txt --holidays holidays.txt --year 9999 > out
+expect_line ' Complex 100000 2601725.0 2601725.00 2601725 2601725 2601725'
