@@ -102,6 +102,28 @@ test "a year in which a request was open needs a holiday, whatever is selected" 
   })
 }
 
+const not_a_track = `track is compared with "Simple", which isn't simple, complex or expedited`
+
+test "a filter that can't mean what it says is refused, even if the log has no rows"
+    with scenarios {
+  rows = each("26-001,simple,2026-01-05,2026-01-09,,9\n", "")
+  (condition, message) = each(
+    ("track = 'Simple'", not_a_track),
+    ("track in ('complex', 'Simple')", not_a_track),
+    (
+      "true or tolled != ''",
+      "tolled is compared with '', which no cell equals. For a blank cell, write null",
+    ),
+    ("fee > '10'", `fee would be compared with "10" as text. To compare numbers, drop the quotes`),
+    ("'10' < fee", `fee would be compared with "10" as text. To compare numbers, drop the quotes`),
+  )
+
+  with_example(() => {
+    expect run_on(fee_header + rows, "All: true\nSlip: {condition}\n", new_year)
+      == refused(1, `filters.txt:2: filter "Slip": ` + message)
+  })
+}
+
 test "a filter's name can't send control characters to the terminal" with scenarios {
   with_example(() => {
     write_file("filters.txt", "A\u{1b}[2J: true")
