@@ -34,6 +34,9 @@ table Cell    | text: Str    | meaning: Meaning? {
   mixed_case  | "Café"       | none
   upper       | "CAFÉ"       | none
   longer      | "a café"     | none
+  simple      | "simple"     | none
+  complex     | "complex"    | none
+  expedited   | "expedited"  | none
 }
 
 const numbers: List<Cell> = [:nine, :hundred, :blank, :nine_again, :fraction, :refund]
@@ -50,21 +53,22 @@ pub table Column | cells: List<Cell> {
   appealed       | flags
   component      | [:lower, :mixed_case, :blank, :upper, :longer]
   note           | copy Cell.all
+  track          | [:simple, :complex, :expedited]
 }
 
 // A row has a choice from each column's cells.
-pub data Entry { choices: [u8; 9] }
+pub data Entry { choices: [u8; 10] }
 
 fn Entry.cell(self, column: Column) -> Cell {
   column.cells[Int(@choices[Int(column)]) % column.cells.size]
 }
 
 pub fn log_text(entries: [Entry]) -> Text {
-  header = Column.all.map(column => "{column.name},").join("") + "track,tolled\n"
+  header = Column.all.map(column => "{column.name},").join("") + "tolled\n"
   header
     + entries
       .map(entry => {
-        Column.all.map(column => " {entry.cell(column).text} ,").join("") + "simple,\n"
+        Column.all.map(column => " {entry.cell(column).text} ,").join("") + "\n"
       })
       .join("")
 }
@@ -84,6 +88,12 @@ pub table Literal | source: Str    | meaning: Meaning {
   digit_text      | "'9'"          | :text("9")
   date_text       | "'2026-03-02'" | :text("2026-03-02")
   flag_text       | "'yes'"        | :text("yes")
+  padded_number   | "' -2.50'"     | :text(" -2.50")
+  id_prefix       | "'26-'"        | :text("26-")
+  simple          | "'simple'"     | :text("simple")
+  complex         | "'complex'"    | :text("complex")
+  expedited       | "'expedited'"  | :text("expedited")
+  track_title     | "'Simple'"     | :text("Simple")
 }
 
 pub type Operand = column(Column) | literal(Literal)
@@ -134,8 +144,26 @@ pub table Operator | source: Str {
 
 pub data Comparison { left: Operand, operator: Operator, right: Operand }
 
+// True if the comparison can't mean what it says, whatever the log holds.
+fn Comparison.is_slip(self) -> Bool {
+  (column, literal) = match (@left, @right) {
+    (:column(a), :literal(b)) | (:literal(b), :column(a)) => (a, b)
+    else => return false
+  }
+
+  match @operator {
+    :equal | :unequal if column == :track => {
+      literal.meaning is :text(_) and literal is not :simple | :complex | :expedited
+    }
+    :equal | :unequal => literal == :empty
+    :less | :at_most | :greater | :at_least => literal is :digit_text | :padded_number
+    :contains | :starts_with | :like => false
+  }
+}
+
 // Returns the kind that both sides are read as, or none if the comparison is a mistake.
 fn Comparison.kind(self, entries: [Entry]) -> Kind? {
+  if @is_slip() { return none }
   sides = [@left, @right]
   allowed: List<Kind> = if @operator is :contains | :starts_with | :like {
     [:text]
@@ -294,7 +322,7 @@ pub fn Condition.mended(self, entries: [Entry]) -> Condition {
 // A log that has every cell of every column.
 pub fn varied_entries() -> List<Entry> {
   List.filled_by(Cell.all.size, row => {
-    var choices = [u8(row); 9]
+    var choices = [u8(row); 10]
 
     // Columns with the same cells would otherwise always be equal.
     for column in [Column.paid, :appealed] { choices[Int(column)] = u8(row + row / 3) }

@@ -79,6 +79,8 @@ test "a mistake is reported even where it wouldn't change the answer" {
 test "a list selects what comparing with each of its values does" (choices: List<u8>) {
   (column, literals) = each(
     ("fee", "9 9.0 25.5 2.55e1 100 -1 1e30 '9' '25.5' '100' ''"),
+    ("fee", "9 9.0 25.5 2.55e1 100 -1 1e30 '9' '25.5' '100'"),
+    ("track", "'simple' 'complex' 'expedited' 'Simple' ''"),
     ("due", "2026-01-20 2026-02-20T00:00:00Z 2026-04-20T00:00:01Z 2026-04-19 '2026-04-20'"),
     ("referred_in", "true false 'no' 'yes' 'Yes'"),
     ("code", "'007' '7' 'x' 'X' 7"),
