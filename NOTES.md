@@ -17,9 +17,8 @@
   last line with no line ending. That line may have been cut short, and have lost its tolls.
 - **How strict should a holiday's name be?** `2026-07-03 4th of July (observed)` is refused, since
   the 4 could end a range. A range without a number, such as `2026-12-24 until Monday`, is one day.
-- **Should a filter that's probably a slip be refused?** Here `track = 'Simple'` and
-  `component = ''` select nothing, `fee > '10'` compares text and so selects a fee of 9, and
-  `#1 priority: true` is a comment. `fee = paid` stops matching 9 with 9.00 once any cell is `n/a`.
+- **Should a filter that's probably a slip be refused?** Here `#1 priority: true` is a comment, and
+  `fee = paid` stops matching 9 with 9.00 once any cell is `n/a`.
 
 ## Rules that must always hold
 1. A request's processing days are the business days from its receipt to its closing. No weekend,
@@ -33,6 +32,8 @@
    never skipped or guessed at.
 7. No report is printed if a reported request was open in a calendar year with no listed holiday,
    unless none is listed at all.
+8. No report is printed if any part of a filter tests `track` for equality with text that isn't a
+   track, tests another column for equality with `''`, or orders a column against a quoted number.
 
 ## Other rules
 - An option that's given twice is refused, so several years' holidays have to go in one file.
@@ -57,5 +58,7 @@
 - A filter reads a column as the kind of value that it's compared with. If any of the year's cells
   isn't of that kind, or the column doesn't exist, that's a mistake. `received` and `closed` are
   always dates, except to `contains`, `starts_with` and `like`.
+- Quoted text counts as a number if a cell that held it would, so `fee > ' 1e3'` is refused too.
+  Only `''` itself counts as empty, so `component = ' '` is accepted, and selects nothing.
 - Two columns are compared as dates, numbers or yes and no, if all their cells are. Otherwise `=`
   compares them as text, and putting them in order is a mistake.

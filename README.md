@@ -62,6 +62,15 @@ A condition compares columns by `=`, `!=`, `<`, `<=`, `>`, `>=`, `in`, `contains
 don't. A column by itself asks whether it says `yes` or `true`, as opposed to `no`, `false` or
 nothing. A blank cell is `null`. A column's name goes in backticks unless it's one word.
 
+These can't mean what they say, so they're mistakes anywhere in a condition, even if the log has no
+rows.
+
+| Comparison | Example | Write |
+|-|-|-|
+| `track` by `=`, `!=` or `in`, with text that isn't a track | `track = 'Simple'` | `track = 'simple'` |
+| another column by `=`, `!=` or `in`, with `''` | `tolled != ''` | `tolled != null` |
+| a column by `<`, `<=`, `>` or `>=`, with a number in quotes | `fee > '10'` | `fee > 10` |
+
 ## How days are counted
 Counting starts on the day after receipt, and runs through the day of closing, or through the year's
 last day for a pending request. Weekends, holidays and tolled days are left out, and a tolled period

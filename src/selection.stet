@@ -6,6 +6,8 @@
 import decimal
 import filters { Comparison, Filter, Name, Operand, Value }
 import time
+import unicode
+import ./processing { Track }
 import ./request_log { RequestLog }
 
 // Why a filter can't be applied to this log.
@@ -85,6 +87,10 @@ fn bind(filter: Filter, log: RequestLog, edit columns: Columns) -> Filter {
     :none_of(parts) => :none_of(parts.map(part => bind(part, log, edit columns)))
     :is_null(operand) => :is_null(bind_operand(operand, :text, log, edit columns))
     :compare(left, comparison, right) => {
+      if (left, right) is (:field(name), :value(value)) | (:value(value), :field(name)) {
+        check_for_slip(log.columns[find_column(name, log)], comparison, value)
+      }
+
       kind = kind_to_compare(left, comparison, right, log)
       bound_left = bind_operand(left, kind, log, edit columns)
       :compare(bound_left, comparison, bind_operand(right, kind, log, edit columns))
@@ -123,6 +129,7 @@ fn bind_operand(operand: Operand, kind: Kind, log: RequestLog, edit columns: Col
 // it's sorted and searched, and not compared with each cell in full.
 fn look_up_cells(name: Name, values: [Value], log: RequestLog) -> List<Bool> {
   column = find_column(name, log)
+  for value in values { check_for_slip(name.text, :equal, value) }
   var is_listed = List.filled(log.rows.size, false)
   var by_kind = values.group_by(value => kind_to_compare(:field(name), :equal, :value(value), log))
   for kind, edit choices in by_kind {
@@ -142,6 +149,25 @@ fn holds(left: Value, comparison: Comparison, right: Value) -> Bool {
   Filter.compare(:value(left), comparison, :value(right)).evaluate(_ => none, (_, _) => none)
     else panic("values of one kind can be compared")
 }
+
+// Refuses text that would give the comparison an answer, but not the one that was meant.
+fn check_for_slip(column: Str, comparison: Comparison, value: Value) {
+  :text(text) = value else return
+  message = match comparison {
+    :equal if column == "track" and Track.from_name(text) is none =>
+      "track is compared with \"{text}\", which isn't simple, complex or expedited"
+    :equal if text.is_empty() =>
+      "{column} is compared with '', which no cell equals. For a blank cell, write null"
+    :less | :at_most | :greater | :at_least if is_number(text) =>
+      "{column} would be compared with \"{text}\" as text. To compare numbers, drop the quotes"
+    else => return
+  }
+
+  fail Unusable { message }
+}
+
+// True if a cell with this text, which would be trimmed, could be read as a number.
+fn is_number(text: Str) -> Bool { read_cell(unicode.trim(text), :number) is some(:decimal(_)) }
 
 fn check_kind(value: Value, kind: Kind) {
   if kind_of(value) != kind {

@@ -76,6 +76,22 @@ test "a mistake is reported even where it wouldn't change the answer" {
   }
 }
 
+test "a slip's message says what to write, ahead of any complaint about its kind" {
+  expect selected_by("'' != track")
+    == `track is compared with "", which isn't simple, complex or expedited`
+  expect selected_by("closed not in (2026-01-09, '')")
+    == "closed is compared with '', which no cell equals. For a blank cell, write null"
+  number = each("007", "+.5", "1e3", "\u{a0}10 ")
+  expect selected_by("due <= '{number}'")
+    == "due would be compared with \"{number}\" as text. To compare numbers, drop the quotes"
+}
+
+test "text that only looks like a slip is compared as text" {
+  expect selected_by("id >= '26-' and id > ''") == "abcd"
+  expect selected_by("track contains 'SIM' and track > 'Simple'") == "ac"
+  expect selected_by("code starts_with '' and '' = '' and '9' > '10'") == "abc"
+}
+
 test "a list selects what comparing with each of its values does" (choices: List<u8>) {
   (column, literals) = each(
     ("fee", "9 9.0 25.5 2.55e1 100 -1 1e30 '9' '25.5' '100' ''"),
