@@ -124,6 +124,17 @@ test "a filter that can't mean what it says is refused, even if the log has no r
   })
 }
 
+test "a request that's listed twice is refused" with scenarios {
+  log = fee_header
+    + "25-104,complex,2025-12-15,,,\n"
+    + "26-001,simple,2026-01-05,2026-01-09,,9\n"
+    + "25-104,complex,2025-12-15,2026-01-09,,\n"
+  with_example(() => {
+    expect run_on(log, "All: true\n", "2025-12-25\n" + new_year)
+      == refused(1, `log.csv:4: request "25-104" is already on line 2, with the same received date`)
+  })
+}
+
 test "a filter's name can't send control characters to the terminal" with scenarios {
   with_example(() => {
     write_file("filters.txt", "A\u{1b}[2J: true")
