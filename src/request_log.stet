@@ -18,11 +18,28 @@ pub data RequestLog { columns: List<Text>, rows: List<Row> }
 
 spec fn record_count(text: [u8]) -> Int { csv.table_of(text, ',').size }
 
+spec fn is_same_request(a: Row, b: Row, id_column: Int) -> Bool {
+  a.cells.get(id_column) is some(id)
+    and id.size > 0
+    and b.cells.get(id_column) == some(id)
+    and a.request.received == b.request.received
+}
+
+spec fn RequestLog.lists_each_once(self) -> Bool {
+  id_column = @columns.find("id") else return true
+  every later in 0..@rows.size {
+    every earlier in 0..later { not is_same_request(@rows[earlier], @rows[later], id_column) }
+  }
+}
+
 pub fn parse(text: Str) -> RequestLog {
   // No row is skipped or read twice. The first record is the header.
   claim if succeeds {
     result.rows.size == record_count(csv.without_bom(text, true)) - 1
   }
+
+  // No request can be counted twice, as far as ids can tell.
+  claim if succeeds { result.lists_each_once() }
 
   read_rows(text) catch csv.ParseError(e) {
     fail Mistake { line: e.line, message: "{e.kind.message()}" }

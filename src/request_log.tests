@@ -64,3 +64,41 @@ test "a bad row is refused with its line" {
     expect mistake_in(header + row) == "2: {message}"
   }
 }
+
+// An id as it's written in a cell, and what it's compared as.
+table Id | cell: Str    | compared: Str {
+  blank  | ""           | ""
+  spaces | " \u{a0}"    | ""
+  lower  | "a-7"        | "a-7"
+  padded | " a-7\u{a0}" | "a-7"
+  upper  | "A-7"        | "A-7"
+  seven  | "7"          | "7"
+  zeros  | "007"        | "007"
+}
+
+// The dates are years apart, so no one year's report would have them all.
+table Receipt | date: Str {
+  early       | "2019-03-04"
+  next_day    | "2019-03-05"
+  late        | "2026-03-04"
+}
+
+fn first_repeat(rows: [(Id, Receipt)]) -> Text {
+  for later, (id, receipt) in rows {
+    for earlier, (other_id, other_receipt) in rows[..later] {
+      if id.compared != "" and id.compared == other_id.compared and receipt == other_receipt {
+        return "{later + 2}: request \"{id.compared}\" is already on line {earlier + 2}, with the same received date"
+      }
+    }
+  }
+
+  "no mistake"
+}
+
+test "a log is refused at the first row that repeats an id and its date" (
+  rows: List<(Id, Receipt)>,
+) {
+  body = rows.map(((id, receipt)) => "{receipt.date},,simple,,{id.cell}\n").join("")
+  expect mistake_in("received,closed,track,tolled, id\n" + body) == first_repeat(rows)
+  expect mistake_in("received,closed,track,tolled,ID\n" + body) == "no mistake"
+}
