@@ -12,9 +12,9 @@
 - **Is the year a calendar year?** It is unless `--last-month` makes it a fiscal year.
 - **What about a year that isn't over?** Pending requests are counted through its last day, even if
   that's still to come. The other choice is to refuse it, or to take an "as of" date.
-- **Should a log that looks wrong be refused?** These are accepted without a warning: the same row
-  twice, a toll that's outside its request's dates, a toll with no end on a closed request, and a
-  last line with no line ending. That line may have been cut short, and have lost its tolls.
+- **Should a log that looks wrong be refused?** These are accepted without a warning: a toll that's
+  outside its request's dates, a toll with no end on a closed request, and a last line with no line
+  ending. That line may have been cut short, and have lost its tolls.
 - **How strict should a holiday's name be?** `2026-07-03 4th of July (observed)` is refused, since
   the 4 could end a range. A range without a number, such as `2026-12-24 until Monday`, is one day.
 - **Should a filter that's probably a slip be refused?** Here `#1 priority: true` is a comment, and
@@ -34,10 +34,12 @@
    unless none is listed at all.
 8. No report is printed if any part of a filter tests `track` for equality with text that isn't a
    track, tests another column for equality with `''`, or orders a column against a quoted number.
+9. No report is printed if two rows, of any year, have the same id and the same `received` date,
+   unless the id is blank.
 
 ## Other rules
 - An option that's given twice is refused, so several years' holidays have to go in one file.
-- Each row of the log is a request. Nothing looks for duplicates, since the log needn't have ids.
+- Without a column named exactly `id`, each row is a request, even if it's the same as another.
 - Spaces of any kind, including no-break spaces, are dropped from around a cell, a name or a line.
   Names and tracks are case-sensitive.
 - Lines end with LF or CR LF. A CR by itself between two lines is a mistake, so that a comment can't

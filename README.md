@@ -40,6 +40,10 @@ All three are UTF-8, and their dates are YYYY-MM-DD. example/ has one of each.
 | `track` | `simple`, `complex` or `expedited` |
 | `tolled` | the periods when the clock was stopped, if any, as in `2026-03-04..2026-03-10;2026-04-01..`. One with no last day hasn't ended. |
 
+If there's a column named `id`, a row with the same id and `received` date as an earlier one is a
+mistake, whatever its year. Ids are compared as case-sensitive text, and blank ones never match. The
+same id with another date is a different request.
+
 **The holidays** are one date to a line, with a name after a space if you like. A name can't have a
 number, other than a year or the holiday's own day as in `2026-07-04 July 4th`.
 

@@ -41,8 +41,45 @@ pub fn parse(text: Str) -> RequestLog {
   // No request can be counted twice, as far as ids can tell.
   claim if succeeds { result.lists_each_once() }
 
-  read_rows(text) catch csv.ParseError(e) {
+  log = read_rows(text) catch csv.ParseError(e) {
     fail Mistake { line: e.line, message: "{e.kind.message()}" }
+  }
+
+  check_for_repeats(log)
+  log
+}
+
+// Numbering may restart each year, so it takes both an id and a date to name a request.
+fn check_for_repeats(log: RequestLog) {
+  claim succeeds == log.lists_each_once()
+
+  id_column = log.columns.find("id") else return
+  var seen = Map<(Str, Day), Size>()
+  seen.reserve(log.rows.size)
+  for at, row in log.rows {
+    // `seen` has the position of each row so far that has an id, and nothing else.
+    invariant every done in 0..at {
+      if log.rows[done].cells.get(id_column) is some(cell) and cell.size > 0 {
+        seen.get((cell, log.rows[done].request.received)) == some(done)
+      }
+    }
+
+    invariant every key, done in seen {
+      done < at
+        and log.rows[done].cells.get(id_column) is some(cell)
+        and cell == key.0
+        and log.rows[done].request.received == key.1
+    }
+
+    id: Str = row.cells[id_column]
+    if id.is_empty() { continue }
+    earlier = seen.get_or_insert((id, row.request.received), at)
+    if earlier != at {
+      fail Mistake {
+        line: row.line,
+        message: "request \"{id}\" is already on line {log.rows[earlier].line}, with the same received date",
+      }
+    }
   }
 }
 
