@@ -135,6 +135,20 @@ test "a request that's listed twice is refused" with scenarios {
   })
 }
 
+test "a toll in the wrong year is refused" with scenarios {
+  (toll, problem) = each(
+    ("2025-01-12..2025-01-16", "ends before the request is received"),
+    ("2027-01-12..2027-01-16", "starts after the request is closed"),
+    ("2027-01-12..", "starts after the request is closed"),
+  )
+
+  log = fee_header + "26-002,simple,2026-01-05,2026-01-30,{toll},\n"
+  with_example(() => {
+    expect run_on(log, "All: true\n", new_year)
+      == refused(1, "log.csv:2: the tolled period {toll} {problem}")
+  })
+}
+
 test "a filter's name can't send control characters to the terminal" with scenarios {
   with_example(() => {
     write_file("filters.txt", "A\u{1b}[2J: true")
