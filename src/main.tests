@@ -208,16 +208,19 @@ fn expect_model_answer(options: Str, year: Year, cases: [Case], holidays: [time.
   }
 }
 
-// A drawn input often has a mistake, so it's run again without any, to compare its figures too.
+// A drawn input often has mistakes, so it's run again as each kind is mended. The last run always
+// has figures to compare.
 fn expect_model_report(options: Str, year: Year, cases: [Case], days_off: [Near]) {
   holidays = days_off.map(near => near.date(year))
   forgotten = cases
     .flat_map(case => case.missing_years(year, holidays))
     .map(missing => time.Date { year: missing, month: 7, day: 4 })
-  expect expected_mistake(cases, year, holidays + forgotten) is none
+  mended = cases.map(case => case.without_stray_tolls(year))
+  expect expected_mistake(mended, year, holidays + forgotten) is none
   scenarios.run(main, autostart: false, () => {
     expect_model_answer(options, year, cases, holidays)
-    expect_model_answer(options, year, cases, holidays + forgotten)
+    expect_model_answer(options, year, mended, holidays)
+    expect_model_answer(options, year, mended, holidays + forgotten)
   })
 }
 

@@ -104,8 +104,27 @@ pub fn Case.missing_years(self, year: Year, holidays: [Date]) -> List<time.Year>
   years.filter(number => not holidays.any(holiday => holiday.year == number))
 }
 
+fn Case.toll_problem(self, toll: Toll, year: Year) -> Text? {
+  (received, closed) = span(@a, @b, year)
+  (start, end) = span(toll.a, toll.b, year)
+  if end is some(date) and date < received { return "ends before the request is received" }
+  if closed is some(date) and start > date { return "starts after the request is closed" }
+  none
+}
+
+pub fn Case.without_stray_tolls(self, year: Year) -> Case {
+  Case { ..self, tolls: @tolls.filter(toll => @toll_problem(toll, year) is none) }
+}
+
 // Returns the line of the log that stops the report, and why.
 pub fn expected_mistake(cases: [Case], year: Year, holidays: [Date]) -> Text? {
+  for at, case in cases {
+    for toll in case.tolls {
+      problem = case.toll_problem(toll, year) else continue
+      return "{at + 2}: the tolled period {span_text(toll.a, toll.b, "..", year)} {problem}"
+    }
+  }
+
   for at, case in cases {
     if case.missing_years(year, holidays).first() is some(missing) {
       return "{at + 2}: the request was open in {missing}, but no holiday is listed in that year"

@@ -43,6 +43,13 @@ pub spec fn Request.was_open_on(self, day: Int, year: Period) -> Bool {
   not @is_outside(year) and @received <= day <= min(@closed else year.last, year.last)
 }
 
+// True if each tolled period has a day on which the request was open.
+pub spec fn Request.was_open_in_each_toll(self) -> Bool {
+  every period in @tolled {
+    max(period.first, @received) <= min(period.last, @closed else period.last)
+  }
+}
+
 spec fn is_processing_day(calendar: Calendar, tolled: [Period], day: Int) -> Bool {
   calendar.is_business_day(day) and every period in tolled { not period.covers(day) }
 }

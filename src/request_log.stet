@@ -41,6 +41,11 @@ pub fn parse(text: Str) -> RequestLog {
   // No request can be counted twice, as far as ids can tell.
   claim if succeeds { result.lists_each_once() }
 
+  // No toll can be lost by missing its request's dates altogether.
+  claim if succeeds {
+    every row in result.rows { row.request.was_open_in_each_toll() }
+  }
+
   log = read_rows(text) catch csv.ParseError(e) {
     fail Mistake { line: e.line, message: "{e.kind.message()}" }
   }
