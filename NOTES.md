@@ -12,9 +12,9 @@
 - **Is the year a calendar year?** It is unless `--last-month` makes it a fiscal year.
 - **What about a year that isn't over?** Pending requests are counted through its last day, even if
   that's still to come. The other choice is to refuse it, or to take an "as of" date.
-- **Should a log that looks wrong be refused?** These are accepted without a warning: a toll that's
-  outside its request's dates, a toll with no end on a closed request, and a last line with no line
-  ending. That line may have been cut short, and have lost its tolls.
+- **Should a log that looks wrong be refused?** These are accepted without a warning: a toll with no
+  end on a closed request, and a last line with no line ending. That line may have been cut short,
+  and have lost its tolls.
 - **How strict should a holiday's name be?** `2026-07-03 4th of July (observed)` is refused, since
   the 4 could end a range. A range without a number, such as `2026-12-24 until Monday`, is one day.
 - **Should a filter that's probably a slip be refused?** Here `#1 priority: true` is a comment, and
@@ -36,6 +36,8 @@
    track, tests another column for equality with `''`, or orders a column against a quoted number.
 9. No report is printed if two rows, of any year, have the same id and the same `received` date,
    unless the id is blank.
+10. No report is printed if a toll, in any row, ends before the day of receipt or starts after the
+    day of closing.
 
 ## Other rules
 - An option that's given twice is refused, so several years' holidays have to go in one file.
@@ -46,7 +48,8 @@
   swallow the holidays or filters after it.
 - A request that's closed before it's received, or a toll that ends before it starts, is a mistake,
   even in a row from another year.
-- Tolled days outside a request's own dates change nothing.
+- A toll may reach outside its request's dates, and the days out there change nothing. On a request
+  with no closing date it may start at any later time, even after the year.
 - A holiday on a weekend isn't moved, so list the day on which it's observed. It still counts as its
   year's one listed holiday. A line with a second date is a mistake, so that a range such as
   `2026-12-24 to 28` can't pass for one day.

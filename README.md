@@ -40,6 +40,8 @@ All three are UTF-8, and their dates are YYYY-MM-DD. example/ has one of each.
 | `track` | `simple`, `complex` or `expedited` |
 | `tolled` | the periods when the clock was stopped, if any, as in `2026-03-04..2026-03-10;2026-04-01..`. One with no last day hasn't ended. |
 
+A tolled period that ends before the day of receipt, or starts after the day of closing, is a mistake.
+
 If there's a column named `id`, a row with the same id and `received` date as an earlier one is a
 mistake, whatever its year. Ids are compared as case-sensitive text, and blank ones never match. The
 same id with another date is a different request.

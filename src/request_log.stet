@@ -118,6 +118,8 @@ fn required_cell(reader: csv.Reader, column: Str) -> Str {
 }
 
 fn parse_request(reader: csv.Reader) -> Request {
+  claim if succeeds { result.was_open_in_each_toll() }
+
   line = reader.line
   received = parse_day(required_cell(reader, "received"), "received", line)
   closed_cell = required_cell(reader, "closed")
@@ -133,8 +135,19 @@ fn parse_request(reader: csv.Reader) -> Request {
   }
 
   var tolled = List<Period>()
-  for period in required_cell(reader, "tolled").split(';') {
-    if not period.is_blank() { tolled.push(parse_toll(unicode.trim(period), line)) }
+  for part in required_cell(reader, "tolled").split(';') {
+    if part.is_blank() { continue }
+    text = unicode.trim(part)
+    period = parse_toll(text, line)
+    if period.last < received {
+      fail Mistake { line, message: "the tolled period {text} ends before the request is received" }
+    }
+
+    if closed is some(day) and period.first > day {
+      fail Mistake { line, message: "the tolled period {text} starts after the request is closed" }
+    }
+
+    tolled.push(period)
   }
 
   Request { track, received, closed, tolled }

@@ -27,6 +27,19 @@ test "a request may have several tolled periods, and one may be open" {
     == [period("2026-01-06", "2026-01-07"), period("2026-02-02", "9999-12-31")]
 }
 
+test "a toll needs just one of its request's days, in any year" {
+  request = header + "2019-03-04,2019-03-08,simple,2019-03-05..2019-03-06;"
+  for toll in ["2018-01-01..2019-03-04", "2019-03-08..2020-01-01", "2019-03-08..", "2018-01-01.."] {
+    expect mistake_in(request + toll) == "no mistake"
+  }
+
+  expect mistake_in(request + "2019-03-01..2019-03-03")
+    == "2: the tolled period 2019-03-01..2019-03-03 ends before the request is received"
+  expect mistake_in(request + "2019-03-09..")
+    == "2: the tolled period 2019-03-09.. starts after the request is closed"
+  expect mistake_in(header + "2019-03-04,,simple,2099-01-01..") == "no mistake"
+}
+
 test "any kind of space is dropped from around a name, a cell or a toll's dates" {
   space = each(" ", "\t", "\u{a0}", "\u{202f}", "\u{3000}")
   text = "_note_,_received_,_closed_,_track_,_tolled_\n"
