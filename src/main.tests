@@ -149,6 +149,21 @@ test "a toll in the wrong year is refused" with scenarios {
   })
 }
 
+const not_utf8 = "this line has a byte that isn't UTF-8. Save the file as UTF-8"
+
+test "a file that isn't UTF-8 is refused with the line of its bad byte" with scenarios {
+  log = concat([
+    "id,track,received,closed,tolled,name\n26-001,simple,2026-01-05,,,Ana\n",
+    "26-002,simple,2026-01-05,,,Jos",
+    [0xE9],
+    "\n",
+  ])
+
+  with_example(() => {
+    expect run_on(log, "All: true\n", new_year) == refused(1, "log.csv:3: {not_utf8}")
+  })
+}
+
 test "a filter's name can't send control characters to the terminal" with scenarios {
   with_example(() => {
     write_file("filters.txt", "A\u{1b}[2J: true")
