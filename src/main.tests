@@ -1,4 +1,5 @@
 // These tests run the real main on a simulated machine.
+import codec
 import csv
 import time
 import server/scenarios { CommandResult, run_command, start_command, write_file }
@@ -279,11 +280,40 @@ test "damaged input gives a whole report or a message, and never a crash" (
     write_file(damaged.file, bytes)
     ran = run_command(arguments)
     if bytes.utf8() is none {
-      expect (ran.exit_code, ran.stdout) == (2, "")
+      line = bytes[..at].split('\n').count()
+      expect ran == refused(1, "{damaged.file}:{line}: {not_utf8}")
     } else if ran.exit_code == 0 {
       expect ran.stdout.starts_with("Processing time") and ran.stderr == ""
     } else {
       expect (ran.exit_code, ran.stdout, ran.stderr.lines().size) == (1, "", 1)
+    }
+  })
+}
+
+table Piece   | bytes: List<u8> {
+  letter      | ['a']
+  accent      | [0xC3, 0xA9]
+  replacement | [0xEF, 0xBF, 0xBD]
+  order_mark  | [0xEF, 0xBB, 0xBF]
+  quote       | ['"']
+  comment     | ['#']
+  lf          | ['\n']
+  cr_lf       | ['\r', '\n']
+}
+
+// The bad bytes are Latin-1's é, a character that's cut off, a surrogate and UTF-16's mark.
+test "the first bad byte's line is given, whatever is around it" (
+  damaged: Input,
+  before: List<Piece>,
+  after: List<u8>,
+) with scenarios {
+  bad = codec.from_hex(each("e9", "e282", "eda080", "fffe")) else panic("that's hex")
+  line = 1 + before.count(piece => piece is :lf | :cr_lf)
+  start = before.flat_map(piece => copy piece.bytes) + bad
+  with_example(() => {
+    for bytes in [start, concat([start, "\n", after])] {
+      write_file(damaged.file, bytes)
+      expect run_command(arguments) == refused(1, "{damaged.file}:{line}: {not_utf8}")
     }
   })
 }
