@@ -29,7 +29,8 @@ The exit code is 1 for a mistake in a file, which is reported with its line, 2 f
 a file that can't be read, and 3 if the report couldn't be written.
 
 ## The files
-All three are UTF-8, and their dates are YYYY-MM-DD. example/ has one of each.
+All three are UTF-8, and their dates are YYYY-MM-DD. example/ has one of each. A file that isn't
+UTF-8 is a mistake, on the line of its first bad byte.
 
 **The log** is CSV with a header row. It needs these columns, and may have any others for the filters.
 

@@ -8,6 +8,19 @@ pub data Mistake { line: Int, message: Text }
 
 pub data Line { number: Int, text: Str }
 
+// Returns a file's text, or fails on the line of the first byte that isn't UTF-8.
+pub fn decode(bytes: [u8]) -> Str {
+  claim succeeds == is_utf8(bytes)
+  claim if succeeds { result.bytes == bytes }
+
+  if bytes.utf8() is some(text) { return text }
+  at = bytes.find_invalid_utf8() else panic("the bytes aren't UTF-8")
+  fail Mistake {
+    line: 1 + bytes[..at].count(byte => byte == '\n'),
+    message: "this line has a byte that isn't UTF-8. Save the file as UTF-8",
+  }
+}
+
 pub spec fn has_content(line: Str) -> Bool {
   unicode.trim(line).size > 0 and unicode.trim(line)[0] != '#'
 }

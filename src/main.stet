@@ -36,8 +36,8 @@ fn mistake_in(file: cli.File, mistake: Mistake) -> Failure {
 }
 
 fn load<T: Owned>(file: cli.File, parse: fn(Str) -> T fails Mistake) -> T {
-  text = io.read_text(file.path()) catch e { fail Failure.read_failed("{e}") }
-  parse(text) catch mistake { fail mistake_in(file, mistake) }
+  bytes = io.read(file.path()) catch e { fail Failure.read_failed("{e}") }
+  parse(input.decode(bytes)) catch mistake { fail mistake_in(file, mistake) }
 }
 
 fn run(options: Options) {
@@ -54,18 +54,18 @@ fn run(options: Options) {
 
   // Each reader is given the whole of the file that its option names.
   claim before request_log.parse(text) {
-    any io.read_text(path, _) returned contents { path == options.log.path() and contents == text }
+    any io.read(path, _) returned contents { path == options.log.path() and contents == text.bytes }
   }
 
   claim before saved_filters.parse(text) {
-    any io.read_text(path, _) returned contents {
-      path == options.filters.path() and contents == text
+    any io.read(path, _) returned contents {
+      path == options.filters.path() and contents == text.bytes
     }
   }
 
   claim before holidays.parse(text) {
-    any io.read_text(path, _) returned contents {
-      path == options.holidays.path() and contents == text
+    any io.read(path, _) returned contents {
+      path == options.holidays.path() and contents == text.bytes
     }
   }
 
