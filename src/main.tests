@@ -165,6 +165,73 @@ test "a file that isn't UTF-8 is refused with the line of its bad byte" with sce
   })
 }
 
+test "input that only comes close to a slip is reported as usual" with scenarios {
+  log = """
+    id,track,received,closed,tolled,code
+    24-001,simple,2024-03-04,2024-03-08,,
+    001,complex,2025-12-15,2026-01-09,2025-12-10..2025-12-15,007
+    001,simple,2026-01-05,2026-01-09,2026-01-09..2026-01-20,7
+    ,simple,2026-02-02,2026-02-13,2026-02-09..,007
+    ,simple,2026-02-02,2026-02-13,2026-02-09..,007
+    26-090,expedited,2026-12-21,2027-01-05,2027-01-04..2027-01-05,
+    """
+  filters = "All: true\nStill fine: code = '007' and track contains 'SIM' or id >= '26-'\n"
+  expected = """
+    Processing time in business days, 2026-01-01 to 2026-12-31
+    Left out: 1 request closed before the year or received after it
+
+    == All ==
+    Closed in the year     Count  Median  Average  Lowest  Highest  90th pct
+      Simple                   3     4.0     3.67       3        4         4
+      Complex                  1    17.0    17.00      17       17        17
+      Expedited                0       -        -       -        -         -
+    Pending at year's end  Count  Median  Average  Lowest  Highest  90th pct
+      Simple                   0       -        -       -        -         -
+      Complex                  0       -        -       -        -         -
+      Expedited                1     8.0     8.00       8        8         8
+
+    == Still fine ==
+    Closed in the year     Count  Median  Average  Lowest  Highest  90th pct
+      Simple                   2     4.0     4.00       4        4         4
+      Complex                  0       -        -       -        -         -
+      Expedited                0       -        -       -        -         -
+    Pending at year's end  Count  Median  Average  Lowest  Highest  90th pct
+      Simple                   0       -        -       -        -         -
+      Complex                  0       -        -       -        -         -
+      Expedited                1     8.0     8.00       8        8         8
+    """
+  with_example(() => {
+    expect run_on(log, filters, "2025-12-25\n" + new_year)
+      == CommandResult { stdout: expected + "\n" }
+  })
+}
+
+test "a log needs no ids, and the holidays need no dates" with scenarios {
+  log = """
+    track,received,closed,tolled
+    complex,2025-12-15,2026-01-09,
+    complex,2025-12-15,2026-01-09,
+    simple,2026-09-28,,
+    """
+  expected = """
+    Processing time in business days, 2025-10-01 to 2026-09-30
+
+    == All ==
+    Closed in the year     Count  Median  Average  Lowest  Highest  90th pct
+      Simple                   0       -        -       -        -         -
+      Complex                  2    19.0    19.00      19       19        19
+      Expedited                0       -        -       -        -         -
+    Pending at year's end  Count  Median  Average  Lowest  Highest  90th pct
+      Simple                   1     2.0     2.00       2        2         2
+      Complex                  0       -        -       -        -         -
+      Expedited                0       -        -       -        -         -
+    """
+  with_example(() => {
+    expect run_on(log, "All: true\n", "# None.\n", "--last-month 9")
+      == CommandResult { stdout: expected + "\n" }
+  })
+}
+
 test "a filter's name can't send control characters to the terminal" with scenarios {
   with_example(() => {
     write_file("filters.txt", "A\u{1b}[2J: true")
