@@ -1,25 +1,5 @@
 # Notes
 
-## Open questions about the spec
-- **Does the day of receipt count?** "From receipt to closing" doesn't say. Here it doesn't, and the
-  day of closing does, so a request that's closed on the day it arrives took 0 days.
-- **Are the first and last days of a tolled period tolled?** Here both are.
-- **What if the log has a request that was closed before the year, or received after it?** It can be
-  neither closed in the year nor pending at its end, so no filter may select it. It's left out
-  before the filters run, and the report says how many were left out.
-- **How many days has a pending request taken?** Here it's counted through the year's last day, even
-  if the log shows that it was closed later.
-- **Is the year a calendar year?** It is unless `--last-month` makes it a fiscal year.
-- **What about a year that isn't over?** Pending requests are counted through its last day, even if
-  that's still to come. The other choice is to refuse it, or to take an "as of" date.
-- **Should a log that looks wrong be refused?** These are accepted without a warning: a toll with no
-  end on a closed request, and a last line with no line ending. That line may have been cut short,
-  and have lost its tolls.
-- **How strict should a holiday's name be?** `2026-07-03 4th of July (observed)` is refused, since
-  the 4 could end a range. A range without a number, such as `2026-12-24 until Monday`, is one day.
-- **Should a filter that's probably a slip be refused?** Here `#1 priority: true` is a comment, and
-  `fee = paid` stops matching 9 with 9.00 once any cell is `n/a`.
-
 ## Rules that must always hold
 1. A request's processing days are the business days from its receipt to its closing. No weekend,
    listed holiday or tolled day is counted, and every other day is.
@@ -38,14 +18,27 @@
    unless the id is blank.
 10. No report is printed if a toll, in any row, ends before the day of receipt or starts after the
     day of closing.
+11. The report never depends on today's date.
 
 ## Other rules
+- The day of receipt isn't counted and the day of closing is, so a request that's closed on the day
+  it arrives took 0 days.
+- A toll's first and last days are both tolled. One with no end, on a closed request, runs to its
+  closing.
+- The year is a calendar year, unless `--last-month` makes it a fiscal year.
+- A request that was closed before the year, or received after it, is left out before the filters
+  run, and the report says how many were.
+- A pending request is counted through the year's last day, even if the log shows that it was closed
+  later, or that day is still to come.
 - An option that's given twice is refused, so several years' holidays have to go in one file.
 - Without a column named exactly `id`, each row is a request, even if it's the same as another.
 - Spaces of any kind, including no-break spaces, are dropped from around a cell, a name or a line.
   Names and tracks are case-sensitive.
 - Lines end with LF or CR LF. A CR by itself between two lines is a mistake, so that a comment can't
-  swallow the holidays or filters after it.
+  swallow the holidays or filters after it. The last line needs no ending, so one that was cut short
+  is accepted if what's left makes sense.
+- In the holidays and the filters, any line that begins with `#` is a comment, even
+  `#1 priority: true`.
 - A request that's closed before it's received, or a toll that ends before it starts, is a mistake,
   even in a row from another year.
 - A toll may reach outside its request's dates, and the days out there change nothing. On a request
@@ -53,6 +46,8 @@
 - A holiday on a weekend isn't moved, so list the day on which it's observed. It still counts as its
   year's one listed holiday. A line with a second date is a mistake, so that a range such as
   `2026-12-24 to 28` can't pass for one day.
+- A holiday's name has no number but a year or its own day, so `2026-07-03 4th of July (observed)` is
+  refused. A range without a number, such as `2026-12-24 until Monday`, is one day.
 - The average is rounded to two places, with a half going up. A row with no requests shows dashes.
 - Sections follow the order of the filters. There has to be a filter, and no two may share a name.
 - A filter sees a row as it's written, so `closed` is a date, and not null, for a pending request
@@ -66,4 +61,5 @@
 - Quoted text counts as a number if a cell that held it would, so `fee > ' 1e3'` is refused too.
   Only `''` itself counts as empty, so `component = ' '` is accepted, and selects nothing.
 - Two columns are compared as dates, numbers or yes and no, if all their cells are. Otherwise `=`
-  compares them as text, and putting them in order is a mistake.
+  compares them as text, and putting them in order is a mistake. So `fee = paid` stops matching 9
+  with 9.00 once any cell is `n/a`.

@@ -39,7 +39,7 @@ UTF-8 is a mistake, on the line of its first bad byte.
 | `received` | a date |
 | `closed` | a date, or nothing if the request is still open |
 | `track` | `simple`, `complex` or `expedited` |
-| `tolled` | the periods when the clock was stopped, if any, as in `2026-03-04..2026-03-10;2026-04-01..`. One with no last day hasn't ended. |
+| `tolled` | the periods when the clock was stopped, if any, as in `2026-03-04..2026-03-10;2026-04-01..`. One with no last day runs to the closing, or hasn't ended. |
 
 A tolled period that ends before the day of receipt, or starts after the day of closing, is a mistake.
 
@@ -83,6 +83,9 @@ Counting starts on the day after receipt, and runs through the day of closing, o
 last day for a pending request. Weekends, holidays and tolled days are left out, and a tolled period
 includes its first and last days. A request that was closed before the year, or received after it,
 isn't offered to the filters, and the report says how many of those there were.
+
+The report never depends on today's date. **If the year isn't over, pending requests are still
+counted through its last day,** so their figures include days that are yet to come.
 
 ## What's proved, and what's tested
 These are proved for all inputs. They're about the figures, once the files have been read and each

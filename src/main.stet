@@ -69,6 +69,9 @@ fn run(options: Options) {
     }
   }
 
+  // The same files give the same report on any day.
+  claim never uses Clock
+
   // Nothing is printed after a mistake, so part of a report can't pass for the whole.
   claim never uses Stdout except [io.with_stdout]
   claim before io.with_stdout(_) {
