@@ -106,19 +106,27 @@ runs out of memory.
   value at the nearest rank.
 - A file that's accepted gives as many requests, holidays or filters as it has rows or lines, not
   counting the header, blank lines and comments.
-- The command works out the report from the three files and the year that it's given, and prints
-  that report's text. If it finds a mistake, it prints no report and doesn't exit with 0.
+- A log that's accepted has no two rows with the same id and `received` date, apart from blank ids,
+  and no toll that's wholly outside its request's dates.
+- A report is printed only if each day on which a reported request was open, through the year's end,
+  is in a calendar year with a listed holiday, or if no holidays are listed.
+- The command works out the report from the three files and the year that it's given, never reads
+  the clock, and prints that report's text. If it finds a mistake, it prints no report and doesn't
+  exit with 0.
 
 The proofs stop at these jobs, which are only tested:
 - **What a condition means.** It's proved that a request is selected just when the condition is
-  judged true of it, but not that the judging is right, or which conditions are refused. A separate
-  model of the rules in NOTES.md is compared with it on every comparison among a set of columns and
-  values, and on generated filters and logs.
+  judged true of it, but not that the judging is right, or which conditions are refused, including
+  the three kinds that can't mean what they say. A separate model of the rules in NOTES.md is compared
+  with it on every comparison among a set of columns and values, and on generated filters and logs.
 - **Reading the options and each row or line,** such as which dates and tolls a row holds, and what
   counts as a mistake. The tests have examples of each, and damage each file. They're also all that
   shows that good files are accepted.
+- **What a mistake's message says,** including its line and a missing year. For missing holidays,
+  repeated requests, stray tolls and bytes that aren't UTF-8, the tests check the whole message on
+  generated inputs.
 - **Laying the figures out as text.** The tests compare the whole printed report with a day-by-day
   model, on generated logs for calendar and fiscal years, and at both ends of each month's year.
 
 A script also runs a million requests through the built program, with filters that list 10,000
-values.
+values, and requests that need holidays in 10,000 years.

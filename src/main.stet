@@ -75,9 +75,11 @@ fn run(options: Options) {
   // Nothing is printed after a mistake, so part of a report can't pass for the whole.
   claim never uses Stdout except [io.with_stdout]
   claim before io.with_stdout(_) {
-    holidays.parse never failed
+    input.decode never failed
+      and holidays.parse never failed
       and saved_filters.parse never failed
       and request_log.parse never failed
+      and holidays.check_years never failed
       and report.build never failed
   }
 
