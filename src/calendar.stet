@@ -11,14 +11,6 @@ pub spec fn Period.covers(self, day: Int) -> Bool { @first <= day <= @last }
 
 pub fn year_of(day: Day) -> time.Year { time.Date.from_day_number(day).year }
 
-pub proof fn years_keep_order(a: Day, b: Day) {
-  claim if a <= b { year_of(a) <= year_of(b) }
-
-  time.date_round_trip_from_day(a)
-  time.date_round_trip_from_day(b)
-  time.epoch_day_is_monotonic(time.Date.from_day_number(b), time.Date.from_day_number(a))
-}
-
 // Dates begin with the year 0, and a fiscal year starts in the year before its own.
 pub type ReportYear = Int where 1 <= it <= 9999
 

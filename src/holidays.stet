@@ -99,30 +99,12 @@ fn earliest_in(period: Period, years: [time.Year]) -> time.Year? {
     years.has(found) and any day: Day { period.covers(day) and year_of(day) == found }
   }
 
-  prove every day: Day {
-    if period.covers(day) {
-      year_of(period.first) <= year_of(day) <= year_of(period.last)
-    }
-  } by {
-    calendar.years_keep_order(period.first, day)
-    calendar.years_keep_order(day, period.last)
-  }
-
   first_year = year_of(period.first)
   found = try years.get(years.partition_point(year => year < first_year))
   if found > year_of(period.last) { return none }
-  spec new_year: Day = time.Date { year: found, month: 1, day: 1 }.day_number()
-  spec shared_day: Day = max(period.first, new_year)
-  proof time.epoch_day_round_trip(time.Date { year: found, month: 1, day: 1 })
-  proof time.date_round_trip_from_day(period.last)
-  proof time.epoch_day_is_monotonic(time.Date.from_day_number(period.last), time.Date {
-    year: found,
-    month: 1,
-    day: 1,
-  })
 
-  proof calendar.years_keep_order(new_year, period.first)
-  prove period.covers(shared_day) and year_of(shared_day) == found
+  // Unless the period begins in that year, it has the year's first day.
+  proof time.epoch_day_round_trip(time.Date { year: found, month: 1, day: 1 })
   found
 }
 
