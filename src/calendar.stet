@@ -9,7 +9,13 @@ pub data Period { first: Day, last: Day } where first <= last
 
 pub spec fn Period.covers(self, day: Int) -> Bool { @first <= day <= @last }
 
-pub fn year_of(day: Day) -> time.Year { time.Date.from_day_number(day).year }
+pub fn year_of(day: Day) -> time.Year {
+  claim every date: time.Date {
+    if date.day_number() == day { result == date.year }
+  }
+
+  time.Date.from_day_number(day).year
+}
 
 // Dates begin with the year 0, and a fiscal year starts in the year before its own.
 pub type ReportYear = Int where 1 <= it <= 9999
