@@ -1,5 +1,13 @@
 # Notes
 
+## Open question
+**Should `--limit` refuse a filter that selects a request in one year and not in the next?** The
+ticket wants filters to work as before, and a year to start with the backlog that the year before
+ended with. One kind of filter can't do both. `fee = paid`, between two columns, matches 9 with 9.00
+(or `yes` with `true`) only in a year where none of those columns' cells is other text, such as
+`n/a`. For now the filter works as before, so that all of a section's tables are about the same
+requests, and its backlog can then jump between the two years. No other kind of filter is affected.
+
 ## Rules that must always hold
 1. A request's processing days are the business days from its receipt to its closing. No weekend,
    listed holiday or tolled day is counted, and every other day is.
@@ -19,6 +27,20 @@
 10. No report is printed if a toll, in any row, ends before the day of receipt or starts after the
     day of closing.
 11. The report never depends on today's date.
+12. A request falls overdue on the processing day that takes its count past its track's limit plus
+    its own extension. Exactly reaching that is on time, and a later toll doesn't undo being overdue.
+13. The backlog on a day is the requests that are overdue and still pending when that day ends.
+14. In every row, the backlog at the start, plus those that fell overdue, less those closed late, is
+    the backlog at the end.
+15. With the same files and limits, a year starts with the backlog that the year before ended with,
+    apart from the open question above.
+16. Each selected request that was closed in the year is either on time or late, judged by the same
+    processing days as the first table. `All tracks` counts each request once.
+17. `% on time` is rounded down, so 100.0 means that none was late.
+18. `--limit` and `--extensions` only add tables. They never change processing days, or the first
+    table.
+19. With `--extensions`, no report is printed if that column is missing, or if its cell in a row of
+    any year is neither blank nor plain digits from 0 to 9999.
 
 ## Other rules
 - The day of receipt isn't counted and the day of closing is, so a request that's closed on the day
@@ -63,3 +85,9 @@
 - Two columns are compared as dates, numbers or yes and no, if all their cells are. Otherwise `=`
   compares them as text, and putting them in order is a mistake. So `fee = paid` stops matching 9
   with 9.00 once any cell is `n/a`.
+- A limit or an extension may have leading zeros. `--limit` has no spaces, even after a comma.
+- `--extensions` has to match a column's name exactly, and `''` doesn't name a column that has no
+  name. Without the option, that column is like any other.
+- A request that's closed on the day it falls overdue counts under both `Fell overdue` and
+  `Closed late`, and is never in the backlog.
+- If the year isn't over, a pending request counts as overdue if it would be by the year's last day.
