@@ -4,6 +4,7 @@ import time
 import unicode
 import ./processing { Status }
 import ./report { Group, Report, Section }
+import ./timeliness { Tally, Timeliness }
 
 const alignments: [unicode.Align; 7] = [:left, :right, :right, :right, :right, :right, :right]
 const figures: List<Text> = ["Count", "Median", "Average", "Lowest", "Highest", "90th pct"]
@@ -36,7 +37,9 @@ fn render_section(section: Section) -> Text {
   }
 
   title = printf.replace_control_chars(section.title)
-  "== {title} ==\n{unicode.format_table(rows, alignments)}"
+  var text = "== {title} ==\n{unicode.format_table(rows, alignments)}"
+  if section.timeliness is some(assessed) { text.add(timeliness_table(assessed)) }
+  text
 }
 
 fn cells_of(group: Group) -> List<Text> {
@@ -51,4 +54,23 @@ fn cells_of(group: Group) -> List<Text> {
     "{summary.highest}",
     "{summary.percentile_90}",
   ]
+}
+
+fn timeliness_table(assessed: Timeliness) -> Text {
+  rows: List<List<Text>> = assessed.tallies.map(tally => [
+    label_of(tally),
+    tally.track.map(track => "{assessed.limits.for_track(track)}") else "-",
+    "{tally.closed_on_time}",
+    "{tally.closed_late}",
+    tally.percent_on_time()?.text() else "-",
+  ])
+
+  added_table(["Timeliness", "Limit", "Closed on time", "Closed late", "% on time"], rows)
+}
+
+fn label_of(tally: Tally) -> Text { "  {tally.track?.title else "All tracks"}" }
+
+// Each table after a section's first follows a blank line, and is aligned by itself.
+fn added_table(take headings: List<Text>, rows: [List<Text>]) -> Text {
+  "\n{unicode.format_table([headings] + rows, alignments)}"
 }

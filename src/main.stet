@@ -7,6 +7,7 @@ import ./calendar { Calendar, ReportYear }
 import ./holidays
 import ./input { Mistake }
 import ./layout
+import ./limits { Limits }
 import ./report
 import ./request_log
 import ./saved_filters
@@ -18,6 +19,7 @@ data Options {
   holidays: cli.File,  // the holidays, with one YYYY-MM-DD on each line
   year: ReportYear,  // the year to report on
   last_month: time.Month = 12,  // the month of YEAR that ends a fiscal year, such as 9
+  limit: Limits?,  // the legal limit in processing days, as 20, or as 20,30,10 for each track
 }
 
 Options is cli.Cli {
@@ -25,7 +27,8 @@ Options is cli.Cli {
   filters as "--filters FILE",
   holidays as "--holidays FILE",
   year as "--year YEAR",
-  last_month as "--last-month MONTH"
+  last_month as "--last-month MONTH",
+  limit as "--limit DAYS"
 }
 
 // The ways that a run can fail. Each one holds the message for the user.
@@ -43,9 +46,10 @@ fn load<T: Owned>(file: cli.File, parse: fn(Str) -> T fails Mistake) -> T {
 fn run(options: Options) {
   // What's printed is the report on what the three files' readers returned, for the options' year.
   claim if succeeds {
-    any report.build(log, filters, year, business_days) returned annual {
+    any report.build(log, filters, year, business_days, limits) returned annual {
       io.printed() == layout.render(annual).bytes
         and year == calendar.year_ending(options.year, options.last_month)
+        and limits == options.limit
         and any request_log.parse(_) returned parsed { identical(parsed, log) }
         and any saved_filters.parse(_) returned parsed { identical(parsed, filters) }
         and any holidays.parse(_) returned listed { business_days == Calendar.new(listed) }
@@ -104,7 +108,7 @@ fn run(options: Options) {
     fail mistake_in(options.log, mistake)
   }
 
-  annual = report.build(log, filters, year, Calendar.new(days_off)) catch mistake {
+  annual = report.build(log, filters, year, Calendar.new(days_off), options.limit) catch mistake {
     fail mistake_in(options.filters, mistake)
   }
 

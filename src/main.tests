@@ -3,7 +3,7 @@ import codec
 import csv
 import time
 import server/scenarios { CommandResult, run_command, start_command, write_file }
-import ./model { Case, Near, Year, expected_mistake, expected_report }
+import ./model { Case, Law, Near, Year, expected_mistake, expected_report }
 
 const example_log: [u8] = embed "../example/requests.csv"
 const example_filters: [u8] = embed "../example/filters.txt"
@@ -249,18 +249,28 @@ test "a wrong option, or a file that can't be read, exits with 2" with scenarios
   })
 }
 
+test "a limit in any other form is a wrong option" with scenarios {
+  with_example(() => {
+    expect run_command("{arguments} --limit={each("20,30", "0", "-5", "")}") == refused(
+      2,
+      "--limit has to be a number from 1 to 9999, or three of them as in 20,30,10 (see --help)",
+    )
+  })
+}
+
 test "an option that's given twice is refused, so that no file is ignored" with scenarios {
   (option, value) = each(
     ("--holidays", "more-holidays.txt"),
     ("--filters", "more-filters.txt"),
     ("--year", "2025"),
     ("--last-month", "9"),
+    ("--limit", "30"),
   )
 
   with_example(() => {
     write_file("more-holidays.txt", "2026-05-25 Memorial Day")
     write_file("more-filters.txt", "Referred: referred_in")
-    expect run_command("{arguments} --last-month 12 {option} {value}")
+    expect run_command("{arguments} --last-month 12 --limit 20 {option} {value}")
       == refused(2, "{option} was given twice (see --help)")
   })
 }
@@ -277,23 +287,29 @@ fn without_padding(report: Str) -> Text {
   report.lines().map(line => line.words().list().join(" ") + "\n").join("")
 }
 
-fn expect_model_answer(options: Str, year: Year, cases: [Case], holidays: [time.Date]) {
+fn expect_model_answer(options: Str, year: Year, cases: [Case], holidays: [time.Date], law: Law?) {
   header = "received,closed,track,tolled,component,referred_in\n"
   write_file("log", header + cases.map(case => case.row(year)).join(""))
   write_file("holidays", holidays.map(date => "{date}\n").join(""))
   write_file("filters", "All: true\nLicensing: component = 'licensing' and not referred_in")
-  ran = run_command("log --filters filters --holidays holidays {options}")
+  ran = run_command("log --filters filters --holidays holidays {options} {law?.options() else ""}")
   if expected_mistake(cases, year, holidays) is some(mistake) {
     expect ran == refused(1, "log:{mistake}")
   } else {
     expect (ran.exit_code, ran.stderr) == (0, "")
-    expect without_padding(ran.stdout) == expected_report(cases, year, holidays)
+    expect without_padding(ran.stdout) == expected_report(cases, year, holidays, law)
   }
 }
 
 // A drawn input often has mistakes, so it's run again as each kind is mended. The last run always
 // has figures to compare.
-fn expect_model_report(options: Str, year: Year, cases: [Case], days_off: [Near]) {
+fn expect_model_report(
+  options: Str,
+  year: Year,
+  cases: [Case],
+  days_off: [Near],
+  law: Law? = none,
+) {
   holidays = days_off.map(near => near.date(year))
   forgotten = cases
     .flat_map(case => case.missing_years(year, holidays))
@@ -301,9 +317,9 @@ fn expect_model_report(options: Str, year: Year, cases: [Case], days_off: [Near]
   mended = cases.map(case => case.without_stray_tolls(year))
   expect expected_mistake(mended, year, holidays + forgotten) is none
   scenarios.run(main, autostart: false, () => {
-    expect_model_answer(options, year, cases, holidays)
-    expect_model_answer(options, year, mended, holidays)
-    expect_model_answer(options, year, mended, holidays + forgotten)
+    expect_model_answer(options, year, cases, holidays, law)
+    expect_model_answer(options, year, mended, holidays, law)
+    expect_model_answer(options, year, mended, holidays + forgotten, law)
   })
 }
 
@@ -321,11 +337,22 @@ test "any fiscal year's report matches the model" (
   expect_model_report(options_for(year), year, cases, days_off)
 }
 
+test "any report with limits matches the model" (
+  year: Year,
+  cases: List<Case>,
+  days_off: List<Near>,
+  law: Law,
+) with scenarios {
+  expect_model_report(options_for(year), year, cases, days_off, law)
+}
+
 // The years are the first and the last, a leap year and the one after it, and a century that has no
 // leap day.
 test "requests at both ends of every month's fiscal year match the model" with scenarios {
   year = Year { number: each(1, 2024, 2025, 2100, 9999), last_month: each(1..=12) }
   expect_model_report(options_for(year), year, model.edge_cases(), [])
+  law = Law { simple: 1, complex: 1, expedited: 1 }
+  expect_model_report(options_for(year), year, model.edge_cases(), [], law)
 }
 
 table Input | file: Str      | contents: [u8] {

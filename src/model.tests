@@ -22,6 +22,22 @@ pub data Case {
 pub type YearNumber = Int where 1 <= it <= 9999
 pub data Year { number: YearNumber, last_month: time.Month }
 
+// What --limit says. The limits are short enough to run out among the dates at one end of the year.
+pub type ShortLimit = Int where 1 <= it <= 9
+pub data Law { simple: ShortLimit, complex: ShortLimit, expedited: ShortLimit }
+
+pub fn Law.options(self) -> Text { "--limit {@simple},{@complex},{@expedited}" }
+
+fn Law.limit(self, track: Lane) -> Int {
+  if track == :simple { @simple } else if track == :complex { @complex } else { @expedited }
+}
+
+const lanes: List<(Lane, Text)> = [
+  (:simple, "Simple"),
+  (:complex, "Complex"),
+  (:expedited, "Expedited"),
+]
+
 fn Year.first(self) -> Date {
   Date { year: @number, month: @last_month, day: 1 }.plus_months(-11) else panic("that's a date")
 }
@@ -152,15 +168,34 @@ fn figures(values: [Int]) -> Text {
   "{count} {median} {average} {sorted[0]} {sorted[count - 1]} {sorted[rank - 1]}"
 }
 
-fn section(name: Str, cases: [Case], year: Year, holidays: [Date]) -> Text {
+fn timeliness_figures(cases: [Case], year: Year, holidays: [Date], law: Law) -> Text {
+  var on_time = 0, late = 0
+  for case in cases {
+    some((true, days)) = case.outcome(year, holidays) else continue
+    if days > law.limit(case.track) { late += 1 } else { on_time += 1 }
+  }
+
+  if on_time + late == 0 { return "0 0 -" }
+  var tenths = 1000
+  while tenths * (on_time + late) > 1000 * on_time { tenths -= 1 }
+  "{on_time} {late} {tenths / 10}.{tenths % 10}"
+}
+
+fn timeliness_table(cases: [Case], year: Year, holidays: [Date], law: Law) -> Text {
+  var text = "\nTimeliness Limit Closed on time Closed late % on time\n"
+  for (track, title) in lanes {
+    own = cases.filter(case => case.track == track)
+    text.add("{title} {law.limit(track)} {timeliness_figures(own, year, holidays, law)}\n")
+  }
+
+  text + "All tracks - {timeliness_figures(cases, year, holidays, law)}\n"
+}
+
+fn section(name: Str, cases: [Case], year: Year, holidays: [Date], law: Law?) -> Text {
   var text = "\n== {name} ==\n"
   for (is_closed, heading) in [(true, "Closed in the year"), (false, "Pending at year's end")] {
     text.add("{heading} Count Median Average Lowest Highest 90th pct\n")
-    for (track, title) in [
-      (Lane.simple, "Simple"),
-      (Lane.complex, "Complex"),
-      (Lane.expedited, "Expedited"),
-    ] {
+    for (track, title) in lanes {
       var values = List<Int>()
       for case in cases {
         if case.track == track
@@ -174,11 +209,12 @@ fn section(name: Str, cases: [Case], year: Year, holidays: [Date]) -> Text {
     }
   }
 
+  if law is some(given) { text.add(timeliness_table(cases, year, holidays, given)) }
   text
 }
 
 // The columns are set apart by single spaces.
-pub fn expected_report(cases: [Case], year: Year, holidays: [Date]) -> Text {
+pub fn expected_report(cases: [Case], year: Year, holidays: [Date], law: Law?) -> Text {
   var text = "Processing time in business days, {year.first()} to {year.last()}\n"
   left_out = cases.count(case => case.outcome(year, holidays) is none)
   if left_out > 0 {
@@ -187,5 +223,7 @@ pub fn expected_report(cases: [Case], year: Year, holidays: [Date]) -> Text {
   }
 
   licensing = cases.filter(case => case.component == :licensing and not case.referred_in)
-  text + section("All", cases, year, holidays) + section("Licensing", licensing, year, holidays)
+  text
+    + section("All", cases, year, holidays, law)
+    + section("Licensing", licensing, year, holidays, law)
 }

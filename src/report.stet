@@ -1,15 +1,18 @@
 // Groups each filter's requests by status and track, and works out each group's figures.
 import ./calendar { Calendar, Period }
+import ./limits { Limits }
 import ./processing { Outcome, Request, Status, Track }
 import ./request_log { RequestLog, Row }
 import ./saved_filters { SavedFilter }
 import ./selection
 import ./statistics { Days, Summary }
+import ./timeliness { Timeliness }
 
 // `summary` is none if the group has no requests.
 pub data Group { status: Status, track: Track, count: Size, summary: Summary? }
 
-pub data Section { title: Text, groups: List<Group> }
+// `timeliness` is none if no limits were given.
+pub data Section { title: Text, groups: List<Group>, timeliness: Timeliness? }
 
 // `left_out` counts the requests that were closed before the year or received after it.
 pub data Report { year: Period, left_out: Size, sections: List<Section> }
@@ -61,6 +64,7 @@ pub fn build(
   filters: [SavedFilter],
   year: Period,
   calendar: Calendar,
+  limits: Limits? = none,
 ) -> Report {
   spec offered = RequestLog { columns: (old log).columns, rows: rows_in_year((old log).rows, year) }
   claim if succeeds { result.year == year and result.sections.size == filters.size }
@@ -115,7 +119,12 @@ pub fn build(
     }
 
     chosen = selected.map(position => outcomes[position])
-    section = Section { title: filter.name, groups: groups_of(chosen) }
+    section = Section {
+      title: filter.name,
+      groups: groups_of(chosen),
+      timeliness: limits.map(given => timeliness.assess(chosen, given)),
+    }
+
     proof outcomes_stand_for_requests(
       section,
       chosen,
