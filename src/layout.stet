@@ -38,7 +38,11 @@ fn render_section(section: Section) -> Text {
 
   title = printf.replace_control_chars(section.title)
   var text = "== {title} ==\n{unicode.format_table(rows, alignments)}"
-  if section.timeliness is some(assessed) { text.add(timeliness_table(assessed)) }
+  if section.timeliness is some(assessed) {
+    text.add(timeliness_table(assessed))
+    text.add(backlog_table(assessed.tallies))
+  }
+
   text
 }
 
@@ -66,6 +70,18 @@ fn timeliness_table(assessed: Timeliness) -> Text {
   ])
 
   added_table(["Timeliness", "Limit", "Closed on time", "Closed late", "% on time"], rows)
+}
+
+fn backlog_table(tallies: [Tally]) -> Text {
+  rows: List<List<Text>> = tallies.map(tally => [
+    label_of(tally),
+    "{tally.at_start}",
+    "{tally.fell_overdue}",
+    "{tally.closed_late}",
+    "{tally.at_end}",
+  ])
+
+  added_table(["Backlog", "At start", "Fell overdue", "Closed late", "At end"], rows)
 }
 
 fn label_of(tally: Tally) -> Text { "  {tally.track?.title else "All tracks"}" }

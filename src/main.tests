@@ -283,13 +283,14 @@ test "a reader that goes away ends the tool with 141" with scenarios {
   })
 }
 
+const model_header = "received,closed,track,tolled,component,referred_in\n"
+
 fn without_padding(report: Str) -> Text {
   report.lines().map(line => line.words().list().join(" ") + "\n").join("")
 }
 
 fn expect_model_answer(options: Str, year: Year, cases: [Case], holidays: [time.Date], law: Law?) {
-  header = "received,closed,track,tolled,component,referred_in\n"
-  write_file("log", header + cases.map(case => case.row(year)).join(""))
+  write_file("log", model_header + cases.map(case => case.row(year)).join(""))
   write_file("holidays", holidays.map(date => "{date}\n").join(""))
   write_file("filters", "All: true\nLicensing: component = 'licensing' and not referred_in")
   ran = run_command("log --filters filters --holidays holidays {options} {law?.options() else ""}")
@@ -344,6 +345,53 @@ test "any report with limits matches the model" (
   law: Law,
 ) with scenarios {
   expect_model_report(options_for(year), year, cases, days_off, law)
+}
+
+// Returns the four figures in each row of the first backlog table.
+fn backlog_rows(report: Str) -> List<List<Int>> {
+  lines = report.lines()
+  heading = lines.find_where(line => line.starts_with("Backlog")) else panic("there's no backlog")
+  lines[heading + 1..heading + 5].map(line => line.words().filter_map(word => word.to_int()))
+}
+
+// This doesn't depend on the model's figures, which could share a mistake with the program's.
+test "the backlog adds up, and each year starts with what the last one left" (
+  last_month: time.Month,
+  cases: List<Case>,
+  law: Law,
+) with scenarios {
+  year = Year { number: 2026, last_month }
+  log = model_header + cases.map(case => case.without_stray_tolls(year).row(year)).join("")
+  with_example(() => {
+    write_file("log.csv", log)
+    write_file("holidays.txt", "")
+    var left = [0, 0, 0, 0].list()
+    for number in 2025..=2027 {
+      options = options_for(Year { number, last_month })
+      rows = backlog_rows(run_command("{files} {options} {law.options()}").stdout)
+      expect rows.map(row => row[0]) == left
+      expect rows.all(row => row[0] + row[1] - row[2] == row[3])
+      left = rows.map(row => row[3])
+    }
+  })
+}
+
+// See the open question in NOTES.md. The first row is closed in 2025, and makes that year's fees
+// text.
+test "two columns that are compared as text in one year can make the backlog jump" with scenarios {
+  with_example(() => {
+    write_file(
+      "log.csv",
+      """
+        track,received,closed,tolled,fee,paid
+        simple,2025-03-03,2025-03-04,,n/a,0
+        simple,2025-03-03,,,9,9.00
+        """,
+    )
+    write_file("filters.txt", "Paid: fee = paid")
+    expect backlog_rows(run_command("{files} --year 2025 --limit 20").stdout)[0] == [0, 0, 0, 0]
+    expect backlog_rows(run_command("{files} --year 2026 --limit 20").stdout)[0] == [1, 0, 0, 1]
+  })
 }
 
 // The years are the first and the last, a leap year and the one after it, and a century that has no

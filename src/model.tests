@@ -92,20 +92,29 @@ fn Toll.includes(self, date: Date, year: Year) -> Bool {
   start <= date <= (end else date)
 }
 
-// Returns whether the request was closed in the year, and its days, or none if it's another year's.
-fn Case.outcome(self, year: Year, holidays: [Date]) -> (Bool, Int)? {
+// Lists the request's processing days, as far as the year's end.
+fn Case.processing_dates(self, year: Year, holidays: [Date]) -> List<Date> {
   (received, closed) = span(@a, @b, year)
-  if received > year.last() or (closed is some(date) and date < year.first()) { return none }
-  is_closed = closed is some(date) and date <= year.last()
-  days = received.through(year.last()).count(date => {
+  received.through(year.last()).filter(date => {
     date != received
       and date <= (closed else date)
       and date.weekday() <= 5
       and not holidays.has(date)
       and not @tolls.any(toll => toll.includes(date, year))
   })
+}
 
-  (is_closed, days)
+// Returns whether the request was closed in the year, and its days, or none if it's another year's.
+fn Case.outcome(self, year: Year, holidays: [Date]) -> (Bool, Int)? {
+  (received, closed) = span(@a, @b, year)
+  if received > year.last() or (closed is some(date) and date < year.first()) { return none }
+  is_closed = closed is some(date) and date <= year.last()
+  (is_closed, @processing_dates(year, holidays).size)
+}
+
+// Returns the processing day that takes the count past the limit, if it comes by the year's end.
+fn Case.overdue_since(self, year: Year, holidays: [Date], law: Law) -> Date? {
+  @processing_dates(year, holidays).get(law.limit(@track))
 }
 
 // Returns the calendar years that the request needs a holiday in, and that have none.
@@ -191,6 +200,30 @@ fn timeliness_table(cases: [Case], year: Year, holidays: [Date], law: Law) -> Te
   text + "All tracks - {timeliness_figures(cases, year, holidays, law)}\n"
 }
 
+fn backlog_figures(cases: [Case], year: Year, holidays: [Date], law: Law) -> Text {
+  var at_start = 0, fell = 0, late = 0, at_end = 0
+  for case in cases {
+    since = case.overdue_since(year, holidays, law) else continue
+    (_, closed) = span(case.a, case.b, year)
+    if since < year.first() and (closed else year.first()) >= year.first() { at_start += 1 }
+    if since >= year.first() { fell += 1 }
+    if closed is some(date) and year.first() <= date <= year.last() { late += 1 }
+    if not (closed is some(date) and date <= year.last()) { at_end += 1 }
+  }
+
+  "{at_start} {fell} {late} {at_end}"
+}
+
+fn backlog_table(cases: [Case], year: Year, holidays: [Date], law: Law) -> Text {
+  var text = "\nBacklog At start Fell overdue Closed late At end\n"
+  for (track, title) in lanes {
+    own = cases.filter(case => case.track == track)
+    text.add("{title} {backlog_figures(own, year, holidays, law)}\n")
+  }
+
+  text + "All tracks {backlog_figures(cases, year, holidays, law)}\n"
+}
+
 fn section(name: Str, cases: [Case], year: Year, holidays: [Date], law: Law?) -> Text {
   var text = "\n== {name} ==\n"
   for (is_closed, heading) in [(true, "Closed in the year"), (false, "Pending at year's end")] {
@@ -209,7 +242,11 @@ fn section(name: Str, cases: [Case], year: Year, holidays: [Date], law: Law?) ->
     }
   }
 
-  if law is some(given) { text.add(timeliness_table(cases, year, holidays, given)) }
+  if law is some(given) {
+    text.add(timeliness_table(cases, year, holidays, given))
+    text.add(backlog_table(cases, year, holidays, given))
+  }
+
   text
 }
 

@@ -90,6 +90,13 @@ pub fn Request.outcome(self, year: Period, calendar: Calendar) -> Outcome? {
   Outcome { status, track: @track, days: processing_days(calendar, @tolled, @received, end) }
 }
 
+// Returns the processing days that the request would have taken if it were closed on `day`.
+pub fn Request.days_through(self, day: Day, calendar: Calendar) -> Int {
+  require @received <= day
+
+  processing_days(calendar, @tolled, @received, day)
+}
+
 // Counts the business days after `received`, through `end`, that no period tolls. It adds up the
 // gaps between the periods, so those that overlap need no merging.
 fn processing_days(calendar: Calendar, tolled: [Period], received: Day, end: Day) -> Int {

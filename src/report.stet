@@ -122,7 +122,9 @@ pub fn build(
     section = Section {
       title: filter.name,
       groups: groups_of(chosen),
-      timeliness: limits.map(given => timeliness.assess(chosen, given)),
+      timeliness: limits.map(
+        given => timeliness.assess(year_log, selected, chosen, given, year, calendar)
+      ),
     }
 
     proof outcomes_stand_for_requests(

@@ -1,18 +1,39 @@
 // Judges the requests that a filter selects against their legal time limits.
+import ./calendar { Calendar, Period }
 import ./limits { Limits }
-import ./processing { Outcome, Status, Track }
+import ./processing { Outcome, Request, Status, Track }
+import ./request_log { RequestLog }
 import ./statistics { Tenths }
 
 // The counts for one track, or for all tracks if `track` is none.
-pub data Tally { track: Track?, closed_on_time: Size, closed_late: Size }
+pub data Tally {
+  track: Track?,
+  closed_on_time: Size,
+  closed_late: Size,
+  at_start: Size,
+  fell_overdue: Size,
+  at_end: Size,
+}
 
 pub data Timeliness { limits: Limits, tallies: List<Tally> }
 
 // How a request stands at its closing or the year's end. `days_over` is 0 or less if it's in time.
-data Standing { track: Track, status: Status, days_over: Int }
+data Standing { track: Track, status: Status, days_over: Int, began_overdue: Bool }
 
-pub fn assess(outcomes: [Outcome], limits: Limits) -> Timeliness {
-  standings = outcomes.map(outcome => standing_of(outcome, limits))
+// `selected` has the positions of the requests in the log, and `outcomes` has the outcome of each.
+pub fn assess(
+  log: RequestLog,
+  selected: [Size],
+  outcomes: [Outcome],
+  limits: Limits,
+  year: Period,
+  calendar: Calendar,
+) -> Timeliness {
+  var standings = List<Standing>()
+  for at, position in selected {
+    standings.push(standing_of(log.rows[position].request, outcomes[at], limits, year, calendar))
+  }
+
   tallies: List<Tally> = [
     tally_of(standings, :simple),
     tally_of(standings, :complex),
@@ -23,10 +44,25 @@ pub fn assess(outcomes: [Outcome], limits: Limits) -> Timeliness {
   Timeliness { limits, tallies }
 }
 
-fn standing_of(outcome: Outcome, limits: Limits) -> Standing {
-  days_over = outcome.days - limits.for_track(outcome.track)
-  Standing { track: outcome.track, status: outcome.status, days_over }
+fn standing_of(
+  request: Request,
+  outcome: Outcome,
+  limits: Limits,
+  year: Period,
+  calendar: Calendar,
+) -> Standing {
+  limit = limits.for_track(request.track)
+  began_overdue =
+    request.received < year.first and request.days_through(year.first - 1, calendar) > limit
+  Standing {
+    track: request.track,
+    status: outcome.status,
+    days_over: outcome.days - limit,
+    began_overdue,
+  }
 }
+
+fn Standing.ended_overdue(self) -> Bool { @status == :pending and @days_over > 0 }
 
 fn tally_of(standings: [Standing], track: Track?) -> Tally {
   own = standings.filter(it => track is none or track == it.track)
@@ -34,6 +70,9 @@ fn tally_of(standings: [Standing], track: Track?) -> Tally {
     track,
     closed_on_time: own.count(it => it.status == :closed and it.days_over <= 0),
     closed_late: own.count(it => it.status == :closed and it.days_over > 0),
+    at_start: own.count(it => it.began_overdue),
+    fell_overdue: own.count(it => not it.began_overdue and it.days_over > 0),
+    at_end: own.count(it => it.ended_overdue()),
   }
 }
 

@@ -1,5 +1,14 @@
 fn percent(closed_on_time: Size, closed_late: Size) -> Text? {
-  Tally { track: none, closed_on_time, closed_late }.percent_on_time()?.text()
+  tally = Tally {
+    track: none,
+    closed_on_time,
+    closed_late,
+    at_start: closed_late,
+    fell_overdue: 0,
+    at_end: 0,
+  }
+
+  tally.percent_on_time()?.text()
 }
 
 test "the share on time is rounded down, so 100.0 means that none was late" {
