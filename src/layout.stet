@@ -4,7 +4,7 @@ import time
 import unicode
 import ./processing { Status }
 import ./report { Group, Report, Section }
-import ./timeliness { Tally, Timeliness }
+import ./timeliness { Overdue, Tally, Timeliness }
 
 const alignments: [unicode.Align; 7] = [:left, :right, :right, :right, :right, :right, :right]
 const figures: List<Text> = ["Count", "Median", "Average", "Lowest", "Highest", "90th pct"]
@@ -41,6 +41,7 @@ fn render_section(section: Section) -> Text {
   if section.timeliness is some(assessed) {
     text.add(timeliness_table(assessed))
     text.add(backlog_table(assessed.tallies))
+    if not assessed.longest.is_empty() { text.add(longest_table(assessed.longest)) }
   }
 
   text
@@ -82,6 +83,18 @@ fn backlog_table(tallies: [Tally]) -> Text {
   ])
 
   added_table(["Backlog", "At start", "Fell overdue", "Closed late", "At end"], rows)
+}
+
+fn longest_table(longest: [Overdue]) -> Text {
+  rows: List<List<Text>> = longest.map(overdue => [
+    "  {printf.replace_control_chars(overdue.id else "line {overdue.line}")}",
+    copy overdue.track.title,
+    "{time.Date.from_day_number(overdue.received)}",
+    "{time.Date.from_day_number(overdue.since)}",
+    "{overdue.days_over}",
+  ])
+
+  added_table(["Longest overdue", "Track", "Received", "Overdue since", "Days over"], rows)
 }
 
 fn label_of(tally: Tally) -> Text { "  {tally.track?.title else "All tracks"}" }

@@ -239,6 +239,19 @@ test "a filter's name can't send control characters to the terminal" with scenar
   })
 }
 
+test "an overdue request is named by its id, or else by the line that it starts on" with scenarios {
+  rows = ["\"a\nb\"", "\u{a0}", "\u{1b}[2J\u{200f}c"].map(id => "{id},simple,2026-12-28,,,\n")
+  with_example(() => {
+    ran = run_on("\n" + fee_header + rows.join("\n"), "All: true", "", "--limit 2")
+    expect ran.stdout.lines().last_items(4) == [
+      "Longest overdue   Track    Received  Overdue since  Days over",
+      "  a\u{fffd}b            Simple  2026-12-28     2026-12-31          1",
+      "  line 6         Simple  2026-12-28     2026-12-31          1",
+      "  \u{fffd}[2J\u{fffd}c         Simple  2026-12-28     2026-12-31          1",
+    ]
+  })
+}
+
 test "a wrong option, or a file that can't be read, exits with 2" with scenarios {
   with_example(() => {
     expect run_command(arguments.replace("log.csv", "x"))

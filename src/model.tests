@@ -224,7 +224,26 @@ fn backlog_table(cases: [Case], year: Year, holidays: [Date], law: Law) -> Text 
   text + "All tracks {backlog_figures(cases, year, holidays, law)}\n"
 }
 
-fn section(name: Str, cases: [Case], year: Year, holidays: [Date], law: Law?) -> Text {
+// Each case comes with its line in the log.
+fn longest_table(lines: [(Int, Case)], year: Year, holidays: [Date], law: Law) -> Text {
+  var backlog = List<(Int, Date, Text)>()
+  for (line, case) in lines {
+    some((false, days)) = case.outcome(year, holidays) else continue
+    since = case.overdue_since(year, holidays, law) else continue
+    (received, _) = span(case.a, case.b, year)
+    over = days - law.limit(case.track)
+    title = lanes[Int(case.track)].1
+    place = backlog.count(other => other.0 > over or (other.0 == over and other.1 <= received))
+    backlog.insert(place, (over, received, "line {line} {title} {received} {since} {over}\n"))
+  }
+
+  if backlog.is_empty() { return "" }
+  "\nLongest overdue Track Received Overdue since Days over\n"
+    + backlog.first_items(10).map(entry => entry.2).join("")
+}
+
+fn section(name: Str, lines: [(Int, Case)], year: Year, holidays: [Date], law: Law?) -> Text {
+  cases = lines.map(line => line.1)
   var text = "\n== {name} ==\n"
   for (is_closed, heading) in [(true, "Closed in the year"), (false, "Pending at year's end")] {
     text.add("{heading} Count Median Average Lowest Highest 90th pct\n")
@@ -245,6 +264,7 @@ fn section(name: Str, cases: [Case], year: Year, holidays: [Date], law: Law?) ->
   if law is some(given) {
     text.add(timeliness_table(cases, year, holidays, given))
     text.add(backlog_table(cases, year, holidays, given))
+    text.add(longest_table(lines, year, holidays, given))
   }
 
   text
@@ -259,8 +279,10 @@ pub fn expected_report(cases: [Case], year: Year, holidays: [Date], law: Law?) -
     text.add("Left out: {left_out} {noun} closed before the year or received after it\n")
   }
 
-  licensing = cases.filter(case => case.component == :licensing and not case.referred_in)
+  var lines = List<(Int, Case)>()
+  for at, case in cases { lines.push((at + 2, case)) }
+  licensing = lines.filter(((_, case)) => case.component == :licensing and not case.referred_in)
   text
-    + section("All", cases, year, holidays, law)
+    + section("All", lines, year, holidays, law)
     + section("Licensing", licensing, year, holidays, law)
 }

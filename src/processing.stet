@@ -97,6 +97,18 @@ pub fn Request.days_through(self, day: Day, calendar: Calendar) -> Int {
   processing_days(calendar, @tolled, @received, day)
 }
 
+// Returns the processing day that takes the request's count past `limit`, which has to have
+// happened by `end`. That may be thousands of years away, so this searches.
+pub fn Request.day_past(self, limit: Size, end: Day, calendar: Calendar) -> Day {
+  var within: Day = @received, past: Day = end
+  while past - within > 1 {
+    middle: Day = within + (past - within) / 2
+    if @days_through(middle, calendar) > limit { past = middle } else { within = middle }
+  }
+
+  past
+}
+
 // Counts the business days after `received`, through `end`, that no period tolls. It adds up the
 // gaps between the periods, so those that overlap need no merging.
 fn processing_days(calendar: Calendar, tolled: [Period], received: Day, end: Day) -> Int {

@@ -16,6 +16,12 @@ pub data Row { line: Int, cells: List<Text>, request: Request }
 
 pub data RequestLog { columns: List<Text>, rows: List<Row> }
 
+// Returns the row's id, unless that's blank or the log has no such column.
+pub fn RequestLog.id_of(self, row: Row) -> Text? {
+  id = row.cells[try @columns.find("id")]
+  if id.is_empty() { none } else { id }
+}
+
 spec fn record_count(text: [u8]) -> Int { csv.table_of(text, ',').size }
 
 spec fn is_same_request(a: Row, b: Row, id_column: Int) -> Bool {

@@ -1,9 +1,11 @@
 // Judges the requests that a filter selects against their legal time limits.
-import ./calendar { Calendar, Period }
+import ./calendar { Calendar, Day, Period }
 import ./limits { Limits }
-import ./processing { Outcome, Request, Status, Track }
+import ./processing { Outcome, Status, Track }
 import ./request_log { RequestLog }
 import ./statistics { Tenths }
+
+const max_listed = 10
 
 // The counts for one track, or for all tracks if `track` is none.
 pub data Tally {
@@ -15,10 +17,21 @@ pub data Tally {
   at_end: Size,
 }
 
-pub data Timeliness { limits: Limits, tallies: List<Tally> }
+// A request that's in the backlog at the year's end.
+pub data Overdue { id: Text?, line: Int, track: Track, received: Day, since: Day, days_over: Int }
+
+pub data Timeliness { limits: Limits, tallies: List<Tally>, longest: List<Overdue> }
 
 // How a request stands at its closing or the year's end. `days_over` is 0 or less if it's in time.
-data Standing { track: Track, status: Status, days_over: Int, began_overdue: Bool }
+data Standing {
+  position: Size,
+  track: Track,
+  received: Day,
+  limit: Size,
+  status: Status,
+  days_over: Int,
+  began_overdue: Bool,
+}
 
 // `selected` has the positions of the requests in the log, and `outcomes` has the outcome of each.
 pub fn assess(
@@ -31,7 +44,7 @@ pub fn assess(
 ) -> Timeliness {
   var standings = List<Standing>()
   for at, position in selected {
-    standings.push(standing_of(log.rows[position].request, outcomes[at], limits, year, calendar))
+    standings.push(standing_of(log, position, outcomes[at], limits, year, calendar))
   }
 
   tallies: List<Tally> = [
@@ -41,21 +54,27 @@ pub fn assess(
     tally_of(standings, none),
   ]
 
-  Timeliness { limits, tallies }
+  longest = longest_overdue(standings).map(standing => overdue_of(log, standing, year, calendar))
+  Timeliness { limits, tallies, longest }
 }
 
 fn standing_of(
-  request: Request,
+  log: RequestLog,
+  position: Size,
   outcome: Outcome,
   limits: Limits,
   year: Period,
   calendar: Calendar,
 ) -> Standing {
+  request = log.rows[position].request
   limit = limits.for_track(request.track)
   began_overdue =
     request.received < year.first and request.days_through(year.first - 1, calendar) > limit
   Standing {
+    position,
     track: request.track,
+    received: request.received,
+    limit,
     status: outcome.status,
     days_over: outcome.days - limit,
     began_overdue,
@@ -73,6 +92,25 @@ fn tally_of(standings: [Standing], track: Track?) -> Tally {
     at_start: own.count(it => it.began_overdue),
     fell_overdue: own.count(it => not it.began_overdue and it.days_over > 0),
     at_end: own.count(it => it.ended_overdue()),
+  }
+}
+
+fn longest_overdue(standings: [Standing]) -> List<Standing> {
+  var backlog = standings.filter(it => it.ended_overdue())
+  backlog.sort_by(it => (-it.days_over, it.received, it.position))
+  backlog.truncate(max_listed)
+  backlog
+}
+
+fn overdue_of(log: RequestLog, standing: Standing, year: Period, calendar: Calendar) -> Overdue {
+  row = log.rows[standing.position]
+  Overdue {
+    id: log.id_of(row),
+    line: row.line,
+    track: standing.track,
+    received: standing.received,
+    since: row.request.day_past(standing.limit, year.last, calendar),
+    days_over: standing.days_over,
   }
 }
 
