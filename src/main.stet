@@ -20,7 +20,8 @@ data Options {
   year: ReportYear,  // the year to report on
   last_month: time.Month = 12,  // the month of YEAR that ends a fiscal year, such as 9
   limit: Limits?,  // the legal limit in processing days, as 20, or as 20,30,10 for each track
-}
+  extensions: Text?,  // the log's column of days to add to each request's own limit
+} where extensions is none or limit is not none, "--extensions needs --limit"
 
 Options is cli.Cli {
   log as "LOG",
@@ -28,7 +29,8 @@ Options is cli.Cli {
   holidays as "--holidays FILE",
   year as "--year YEAR",
   last_month as "--last-month MONTH",
-  limit as "--limit DAYS"
+  limit as "--limit DAYS",
+  extensions as "--extensions COLUMN"
 }
 
 // The ways that a run can fail. Each one holds the message for the user.
@@ -50,14 +52,16 @@ fn run(options: Options) {
       io.printed() == layout.render(annual).bytes
         and year == calendar.year_ending(options.year, options.last_month)
         and limits == options.limit
-        and any request_log.parse(_) returned parsed { identical(parsed, log) }
+        and any request_log.parse(_, column) returned parsed {
+          identical(parsed, log) and column == options.extensions
+        }
         and any saved_filters.parse(_) returned parsed { identical(parsed, filters) }
         and any holidays.parse(_) returned listed { business_days == Calendar.new(listed) }
     }
   }
 
   // Each reader is given the whole of the file that its option names.
-  claim before request_log.parse(text) {
+  claim before request_log.parse(text, _) {
     any io.read(path, _) returned contents { path == options.log.path() and contents == text.bytes }
   }
 
@@ -89,7 +93,7 @@ fn run(options: Options) {
 
   // No report counts the days of a year whose holidays were forgotten.
   claim before io.with_stdout(_) {
-    any request_log.parse(_) returned log {
+    any request_log.parse(_, _) returned log {
       any holidays.parse(_) returned listed {
         holidays.cover_open_days(
           listed,
@@ -103,7 +107,7 @@ fn run(options: Options) {
   year = calendar.year_ending(options.year, options.last_month)
   days_off = load(options.holidays, holidays.parse)
   filters = load(options.filters, saved_filters.parse)
-  log = load(options.log, request_log.parse)
+  log = load(options.log, text => request_log.parse(text, options.extensions))
   holidays.check_years(days_off, log.rows, year) catch mistake {
     fail mistake_in(options.log, mistake)
   }

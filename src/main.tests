@@ -271,6 +271,13 @@ test "a limit in any other form is a wrong option" with scenarios {
   })
 }
 
+test "extensions without a limit are a wrong option" with scenarios {
+  with_example(() => {
+    expect run_command("{arguments} --extensions id")
+      == refused(2, "--extensions needs --limit (see --help)")
+  })
+}
+
 test "an option that's given twice is refused, so that no file is ignored" with scenarios {
   (option, value) = each(
     ("--holidays", "more-holidays.txt"),
@@ -278,12 +285,13 @@ test "an option that's given twice is refused, so that no file is ignored" with 
     ("--year", "2025"),
     ("--last-month", "9"),
     ("--limit", "30"),
+    ("--extensions", "more"),
   )
 
   with_example(() => {
     write_file("more-holidays.txt", "2026-05-25 Memorial Day")
     write_file("more-filters.txt", "Referred: referred_in")
-    expect run_command("{arguments} --last-month 12 --limit 20 {option} {value}")
+    expect run_command("{arguments} --last-month 12 --limit 20 --extensions extra {option} {value}")
       == refused(2, "{option} was given twice (see --help)")
   })
 }
@@ -296,7 +304,7 @@ test "a reader that goes away ends the tool with 141" with scenarios {
   })
 }
 
-const model_header = "received,closed,track,tolled,component,referred_in\n"
+const model_header = "received,closed,track,tolled,component,referred_in,extension\n"
 
 fn without_padding(report: Str) -> Text {
   report.lines().map(line => line.words().list().join(" ") + "\n").join("")

@@ -9,6 +9,8 @@ pub data Toll { a: Near, b: Near? }
 pub type Lane = simple | complex | expedited
 pub type Component = licensing | enforcement
 
+pub type ShortExtension = Int where 0 <= it <= 9
+
 pub data Case {
   track: Lane,
   a: Near,
@@ -16,20 +18,35 @@ pub data Case {
   tolls: List<Toll>,
   component: Component,
   referred_in: Bool,
+  extension: ShortExtension? = none,
 }
 
 // What --year and --last-month say.
 pub type YearNumber = Int where 1 <= it <= 9999
 pub data Year { number: YearNumber, last_month: time.Month }
 
-// What --limit says. The limits are short enough to run out among the dates at one end of the year.
+// What --limit and --extensions say. The limits are short enough to run out among the dates at one
+// end of the year.
 pub type ShortLimit = Int where 1 <= it <= 9
-pub data Law { simple: ShortLimit, complex: ShortLimit, expedited: ShortLimit }
 
-pub fn Law.options(self) -> Text { "--limit {@simple},{@complex},{@expedited}" }
+pub data Law {
+  simple: ShortLimit,
+  complex: ShortLimit,
+  expedited: ShortLimit,
+  has_extensions: Bool = false,
+}
+
+pub fn Law.options(self) -> Text {
+  limit = "--limit {@simple},{@complex},{@expedited}"
+  if @has_extensions { "{limit} --extensions extension" } else { limit }
+}
 
 fn Law.limit(self, track: Lane) -> Int {
   if track == :simple { @simple } else if track == :complex { @complex } else { @expedited }
+}
+
+fn Law.own_limit(self, case: Case) -> Int {
+  @limit(case.track) + if @has_extensions { case.extension else 0 } else { 0 }
 }
 
 const lanes: List<(Lane, Text)> = [
@@ -84,7 +101,8 @@ fn span_text(a: Near, b: Near?, separator: Str, year: Year) -> Text {
 pub fn Case.row(self, year: Year) -> Text {
   dates = span_text(@a, @b, ",", year)
   tolled = @tolls.map(toll => span_text(toll.a, toll.b, "..", year)).join(";")
-  "{dates},{@track},{tolled},{@component},{@referred_in}\n"
+  extension = @extension.map(days => "{days}") else ""
+  "{dates},{@track},{tolled},{@component},{@referred_in},{extension}\n"
 }
 
 fn Toll.includes(self, date: Date, year: Year) -> Bool {
@@ -114,7 +132,7 @@ fn Case.outcome(self, year: Year, holidays: [Date]) -> (Bool, Int)? {
 
 // Returns the processing day that takes the count past the limit, if it comes by the year's end.
 fn Case.overdue_since(self, year: Year, holidays: [Date], law: Law) -> Date? {
-  @processing_dates(year, holidays).get(law.limit(@track))
+  @processing_dates(year, holidays).get(law.own_limit(self))
 }
 
 // Returns the calendar years that the request needs a holiday in, and that have none.
@@ -181,7 +199,7 @@ fn timeliness_figures(cases: [Case], year: Year, holidays: [Date], law: Law) -> 
   var on_time = 0, late = 0
   for case in cases {
     some((true, days)) = case.outcome(year, holidays) else continue
-    if days > law.limit(case.track) { late += 1 } else { on_time += 1 }
+    if days > law.own_limit(case) { late += 1 } else { on_time += 1 }
   }
 
   if on_time + late == 0 { return "0 0 -" }
@@ -231,7 +249,7 @@ fn longest_table(lines: [(Int, Case)], year: Year, holidays: [Date], law: Law) -
     some((false, days)) = case.outcome(year, holidays) else continue
     since = case.overdue_since(year, holidays, law) else continue
     (received, _) = span(case.a, case.b, year)
-    over = days - law.limit(case.track)
+    over = days - law.own_limit(case)
     title = lanes[Int(case.track)].1
     place = backlog.count(other => other.0 > over or (other.0 == over and other.1 <= received))
     backlog.insert(place, (over, received, "line {line} {title} {received} {since} {over}\n"))

@@ -10,9 +10,17 @@ pub table Track | title: Str {
 
 pub type Status = closed | pending
 
+// The days that are added to a request's time limit.
+pub type Extension = Int where 0 <= it <= 9999
+
 // The tolled periods may be in any order, overlap, or reach outside the request's own dates.
-pub data Request { track: Track, received: Day, closed: Day?, tolled: List<Period> = [] }
-  where (closed else received) >= received
+pub data Request {
+  track: Track,
+  received: Day,
+  closed: Day?,
+  tolled: List<Period> = [],
+  extension: Extension = 0,
+} where (closed else received) >= received
 
 // All that the statistics need to know about a request.
 pub data Outcome { status: Status, track: Track, days: Days }

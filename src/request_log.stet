@@ -4,7 +4,7 @@ import time
 import unicode
 import ./calendar { Day, Period }
 import ./input { Mistake, parse_day }
-import ./processing { Request, Track }
+import ./processing { Extension, Request, Track }
 
 const required_columns = ["received", "closed", "track", "tolled"]
 
@@ -38,7 +38,8 @@ spec fn RequestLog.lists_each_once(self) -> Bool {
   }
 }
 
-pub fn parse(text: Str) -> RequestLog {
+// `extensions` names the column of days to add to each request's limit, if there is one.
+pub fn parse(text: Str, extensions: Str? = none) -> RequestLog {
   // No row is skipped or read twice. The first record is the header.
   claim if succeeds {
     result.rows.size == record_count(csv.without_bom(text, true)) - 1
@@ -52,7 +53,7 @@ pub fn parse(text: Str) -> RequestLog {
     every row in result.rows { row.request.was_open_in_each_toll() }
   }
 
-  log = read_rows(text) catch csv.ParseError(e) {
+  log = read_rows(text, extensions) catch csv.ParseError(e) {
     fail Mistake { line: e.line, message: "{e.kind.message()}" }
   }
 
@@ -94,18 +95,15 @@ fn check_for_repeats(log: RequestLog) {
   }
 }
 
-fn read_rows(text: Str) -> RequestLog {
+fn read_rows(text: Str, extensions: Str?) -> RequestLog {
   claim if succeeds {
     result.rows.size == record_count(csv.without_bom(text, true)) - 1
   }
 
   var reader = csv.named_reader(text, ',')
   reader.rename_columns(name => unicode.trim(name))
-  for column in required_columns {
-    if not reader.names.has(column) {
-      fail Mistake { line: reader.line, message: "there's no column named \"{column}\"" }
-    }
-  }
+  for column in required_columns { check_for_column(reader, column) }
+  if extensions is some(column) { check_for_column(reader, column) }
 
   var rows = List<Row>()
   while reader.next() {
@@ -113,17 +111,24 @@ fn read_rows(text: Str) -> RequestLog {
       == record_count(csv.without_bom(text, true))
 
     cells: List<Text> = reader.row.map(cell => copy unicode.trim(cell))
-    rows.push(Row { line: reader.line, cells, request: parse_request(reader) })
+    rows.push(Row { line: reader.line, cells, request: parse_request(reader, extensions) })
   }
 
   RequestLog { columns: reader.names, rows }
+}
+
+// A header may have several cells that are blank, so those aren't names.
+fn check_for_column(reader: csv.Reader, column: Str) {
+  if column.is_empty() or not reader.names.has(column) {
+    fail Mistake { line: reader.line, message: "there's no column named \"{column}\"" }
+  }
 }
 
 fn required_cell(reader: csv.Reader, column: Str) -> Str {
   unicode.trim(reader.get(column) else panic("the header has every required column"))
 }
 
-fn parse_request(reader: csv.Reader) -> Request {
+fn parse_request(reader: csv.Reader, extensions: Str?) -> Request {
   claim if succeeds { result.was_open_in_each_toll() }
 
   line = reader.line
@@ -156,7 +161,20 @@ fn parse_request(reader: csv.Reader) -> Request {
     tolled.push(period)
   }
 
-  Request { track, received, closed, tolled }
+  extension = extensions.map(column => parse_extension(required_cell(reader, column), column, line))
+  Request { track, received, closed, tolled, extension: extension else 0 }
+}
+
+fn parse_extension(cell: Str, column: Str, line: Int) -> Extension {
+  if cell.is_empty() { return 0 }
+  if cell.parse_digits(10) is some(days) and Extension.of(days) is some(extension) {
+    return extension
+  }
+
+  fail Mistake {
+    line,
+    message: "{column} is \"{cell}\", which isn't a number of days from 0 to 9999",
+  }
 }
 
 // Reads FIRST..LAST, or FIRST.. if the clock is still stopped.

@@ -2,8 +2,8 @@ import ./helpers { day, period }
 
 const header = "received,closed,track,tolled\n"
 
-fn mistake_in(text: Str) -> Text {
-  _ = parse(text) catch mistake { return "{mistake.line}: {mistake.message}" }
+fn mistake_in(text: Str, extensions: Str? = none) -> Text {
+  _ = parse(text, extensions) catch mistake { return "{mistake.line}: {mistake.message}" }
   "no mistake"
 }
 
@@ -76,6 +76,29 @@ test "a bad row is refused with its line" {
   ] {
     expect mistake_in(header + row) == "2: {message}"
   }
+}
+
+// The request is from a year long ago.
+fn log_with_extension(cell: Str) -> Text {
+  "received,closed,track,tolled, extra days\n2019-03-04,2019-03-08,simple,,{cell}"
+}
+
+test "an extension is blank, or plain digits from 0 to 9999" {
+  (cell, days) = each(("", 0), ("\u{a0}", 0), ("0", 0), (" 010 ", 10), ("9999", 9999))
+  expect parse(log_with_extension(cell), "extra days").rows[0].request.extension == days
+}
+
+test "any other extension is refused with its line, but only if its column is asked for" {
+  cell = each("ten", "10000", "-1", "-0", "+1", "1.0", "1e1", "1 0", "99999999999999999999")
+  expect mistake_in(log_with_extension(cell), "extra days")
+    == "2: extra days is \"{cell}\", which isn't a number of days from 0 to 9999"
+  expect mistake_in(log_with_extension(cell)) == "no mistake"
+}
+
+test "a missing column of extensions is refused on the header's line, even if there are no rows" {
+  column = each("days", "Extra", "")
+  expect mistake_in("\n\nreceived,closed,track,tolled,extra,\n", column)
+    == "3: there's no column named \"{column}\""
 }
 
 // An id as it's written in a cell, and what it's compared as.

@@ -67,7 +67,7 @@ fn standing_of(
   calendar: Calendar,
 ) -> Standing {
   request = log.rows[position].request
-  limit = limits.for_track(request.track)
+  limit = limits.for_track(request.track) + request.extension
   began_overdue =
     request.received < year.first and request.days_through(year.first - 1, calendar) > limit
   Standing {
