@@ -3,6 +3,7 @@ import codec
 import csv
 import time
 import server/scenarios { CommandResult, run_command, start_command, write_file }
+import ./limit_examples
 import ./model { Case, Law, Near, Year, expected_mistake, expected_report }
 
 const example_log: [u8] = embed "../example/requests.csv"
@@ -229,6 +230,28 @@ test "a log needs no ids, and the holidays need no dates" with scenarios {
   with_example(() => {
     expect run_on(log, "All: true\n", "# None.\n", "--last-month 9")
       == CommandResult { stdout: expected + "\n" }
+  })
+}
+
+test "the owner's examples of reports with limits" with scenarios {
+  example = each(
+    limit_examples.limit_for_each_track, limit_examples.tolls, limit_examples.extensions,
+    limit_examples.fiscal_2025, limit_examples.fiscal_2026, limit_examples.ties_past_ten,
+  )
+  with_example(() => {
+    write_file("log.csv", example.log)
+    write_file("filters.txt", example.filters)
+    write_file("holidays.txt", example.holidays)
+    expect run_command("{files} {example.options}")
+      == CommandResult { stdout: example.report + "\n" }
+  })
+}
+
+test "a bad extension stops the report, even in another year's row" with scenarios {
+  log = limit_examples.extensions_log.replace(",a,0", ",a,ten")
+  with_example(() => {
+    expect run_on(log, "All: true", new_year, "--limit 20 --extensions 'extra days'")
+      == refused(1, `log.csv:2: extra days is "ten", which isn't a number of days from 0 to 9999`)
   })
 }
 
