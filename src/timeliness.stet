@@ -95,11 +95,20 @@ fn tally_of(standings: [Standing], track: Track?) -> Tally {
   }
 }
 
+fn Standing.comes_before(self, other: Standing) -> Bool {
+  (-@days_over, @received, @position) < (-other.days_over, other.received, other.position)
+}
+
+// Keeps just the first few as it goes, since sorting a large backlog for each filter is slow.
 fn longest_overdue(standings: [Standing]) -> List<Standing> {
-  var backlog = standings.filter(it => it.ended_overdue())
-  backlog.sort_by(it => (-it.days_over, it.received, it.position))
-  backlog.truncate(max_listed)
-  backlog
+  var longest = List<Standing>()
+  for standing in standings {
+    if not standing.ended_overdue() { continue }
+    longest.insert(longest.partition_point(it => it.comes_before(standing)), standing)
+    longest.truncate(max_listed)
+  }
+
+  longest
 }
 
 fn overdue_of(log: RequestLog, standing: Standing, year: Period, calendar: Calendar) -> Overdue {
