@@ -3,6 +3,7 @@
 Prints the yearly statistics on how long public records requests took. For each saved filter and
 each track, it gives the count and the median, average, lowest, highest and 90th-percentile number
 of business days. Requests closed in the year are reported apart from those pending at its end.
+Given the legal time limit, it also says how many requests missed it, and how the backlog changed.
 
     stet build
     tmp/main example/requests.csv --filters example/filters.txt --holidays example/holidays.txt --year 2026
@@ -86,6 +87,48 @@ isn't offered to the filters, and the report says how many of those there were.
 
 The report never depends on today's date. **If the year isn't over, pending requests are still
 counted through its last day,** so their figures include days that are yet to come.
+
+## The legal time limit
+`--limit 20` sets every track's limit, in processing days, and `--limit 20,30,10` sets simple,
+complex and expedited. Each is plain digits, from 1 to 9999. Every section then gains three tables on
+the requests that its filter selects. With `--limit 5,8,10`, the section above goes on:
+
+    Timeliness    Limit  Closed on time  Closed late  % on time
+      Simple          5               1            2       33.3
+      Complex         8               0            2        0.0
+      Expedited      10               1            0      100.0
+      All tracks      -               2            4       33.3
+
+    Backlog       At start  Fell overdue  Closed late  At end
+      Simple             0             3            2       1
+      Complex            1             2            2       1
+      Expedited          0             0            0       0
+      All tracks         1             5            4       2
+
+    Longest overdue    Track    Received  Overdue since  Days over
+      26-007          Simple  2026-12-21     2026-12-30          2
+      26-006         Complex  2026-11-16     2026-11-30          1
+
+A request falls overdue on the processing day that takes its count past its limit. Exactly reaching
+the limit is on time, and a later toll doesn't undo being overdue. The backlog on a day is the
+requests that are overdue and still pending when that day ends.
+
+- **Timeliness** is about the requests closed in the year. `Limit` leaves out extensions. `% on time`
+  is rounded down, so 100.0 means that none was late, and it's a dash if none was closed.
+- **Backlog** runs from the day before the year to the year's last day. `Fell overdue` counts those
+  that did so during the year, whether closed since or not, and `At end` includes any that the log
+  shows were closed later.
+- **Longest overdue** lists up to ten requests from the backlog at the end, and is left out if there
+  are none. The most days over come first, then the earliest received, then the log's order. A request
+  with no id is named by its line in the log, as in `line 6`.
+
+`--extensions COLUMN`, which needs `--limit`, names a column of days to add to each request's own
+limit. A cell is blank for none, or plain digits from 0 to 9999. Any other cell, in a row of any year,
+is a mistake, and so is a missing column. An extension never changes processing days.
+
+With the same files and limits, a year starts with the backlog that the year before ended with. **A
+filter that tests two columns for equality can be an exception,** since it may select a request in
+only one of the years. NOTES.md says when.
 
 ## What's proved, and what's tested
 These are proved for all inputs. They're about the figures, once the files have been read and each
