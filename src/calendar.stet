@@ -42,6 +42,11 @@ pub fn year_ending(year: ReportYear, last_month: time.Month) -> Period {
   Period { first: first.day_number(), last: last.day_number() }
 }
 
+pub proof fn years_follow_on(year: ReportYear, last_month: time.Month) {
+  require year < 9999
+  claim year_ending(year + 1, last_month).first == year_ending(year, last_month).last + 1
+}
+
 // Day 2 was a Saturday, and day 3 a Sunday.
 pub spec fn is_weekend(day: Int) -> Bool { day.floor_mod(7) == 2 or day.floor_mod(7) == 3 }
 

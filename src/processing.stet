@@ -25,7 +25,7 @@ pub data Request {
 // All that the statistics need to know about a request.
 pub data Outcome { status: Status, track: Track, days: Days }
 
-spec fn Request.is_closed_in(self, year: Period) -> Bool {
+pub spec fn Request.is_closed_in(self, year: Period) -> Bool {
   @closed is some(day) and year.covers(day)
 }
 
@@ -71,6 +71,37 @@ pub spec fn Request.days_reported(self, year: Period, calendar: Calendar) -> Int
   days_taken(calendar, @tolled, @received, min(@closed else year.last, year.last))
 }
 
+pub spec fn are_outcomes_of(
+  outcomes: [Outcome],
+  requests: [Request],
+  year: Period,
+  calendar: Calendar,
+) -> Bool {
+  outcomes.size == requests.size and every at, request in requests {
+    outcomes[at].track == request.track
+      and request.has_status(outcomes[at].status, year)
+      and outcomes[at].days == request.days_reported(year, calendar)
+  }
+}
+
+// The request's count when the day ends. It stops at the closing.
+spec fn Request.count_on(self, day: Int, calendar: Calendar) -> Int {
+  days_taken(calendar, @tolled, @received, min(@closed else day, day))
+}
+
+pub spec fn Request.falls_overdue_on(self, day: Int, limit: Int, calendar: Calendar) -> Bool {
+  @count_on(day - 1, calendar) <= limit < @count_on(day, calendar)
+}
+
+pub spec fn Request.falls_overdue_in(self, year: Period, limit: Int, calendar: Calendar) -> Bool {
+  any day in year.first..year.last + 1 { @falls_overdue_on(day, limit, calendar) }
+}
+
+// True if the request is overdue and still pending when the day ends.
+pub spec fn Request.is_in_backlog(self, day: Int, limit: Int, calendar: Calendar) -> Bool {
+  @count_on(day, calendar) > limit and not (@closed is some(closing) and closing <= day)
+}
+
 // Returns the days from the request's receipt through its closing or the year's end, or none if
 // it's another year's.
 pub fn Request.open_period(self, year: Period) -> Period? {
@@ -101,6 +132,7 @@ pub fn Request.outcome(self, year: Period, calendar: Calendar) -> Outcome? {
 // Returns the processing days that the request would have taken if it were closed on `day`.
 pub fn Request.days_through(self, day: Day, calendar: Calendar) -> Int {
   require @received <= day
+  claim result == days_taken(calendar, @tolled, @received, day)
 
   processing_days(calendar, @tolled, @received, day)
 }
@@ -108,8 +140,17 @@ pub fn Request.days_through(self, day: Day, calendar: Calendar) -> Int {
 // Returns the processing day that takes the request's count past `limit`, which has to have
 // happened by `end`. That may be thousands of years away, so this searches.
 pub fn Request.day_past(self, limit: Size, end: Day, calendar: Calendar) -> Day {
+  proved require @received <= end and @is_in_backlog(end, limit, calendar)
+  claim @falls_overdue_on(result, limit, calendar)
+
+  // Nobody falls overdue on a weekend, on a holiday or while the clock is stopped.
+  claim @received < result <= end and is_processing_day(calendar, @tolled, result)
+
   var within: Day = @received, past: Day = end
   while past - within > 1 {
+    invariant @received <= within < past <= end
+    invariant @count_on(within, calendar) <= limit < @count_on(past, calendar)
+
     middle: Day = within + (past - within) / 2
     if @days_through(middle, calendar) > limit { past = middle } else { within = middle }
   }
@@ -164,5 +205,35 @@ proof fn gap_then_toll(
 
   if start < toll_end {
     gap_then_toll(calendar, tolled, received, start, min(gap_end, toll_end - 1), toll_end - 1)
+  }
+}
+
+// Nothing undoes being overdue, so a request falls overdue once, and only a closing ends its stay
+// in the backlog.
+pub proof fn count_never_falls(request: Request, earlier: Int, later: Int, calendar: Calendar) {
+  require earlier <= later
+  decreases later - earlier
+  claim request.count_on(earlier, calendar) <= request.count_on(later, calendar)
+
+  if earlier < later { count_never_falls(request, earlier, later - 1, calendar) }
+}
+
+// So the counts at the two ends of a span tell whether a request fell overdue in it.
+pub proof fn falls_overdue_between(
+  request: Request,
+  start: Int,
+  end: Int,
+  limit: Int,
+  calendar: Calendar,
+) {
+  require start <= end
+  decreases end - start
+  claim (request.count_on(start, calendar) <= limit < request.count_on(end, calendar))
+    == any day in start + 1..end + 1 { request.falls_overdue_on(day, limit, calendar) }
+
+  if start < end {
+    falls_overdue_between(request, start, end - 1, limit, calendar)
+    count_never_falls(request, start, end - 1, calendar)
+    count_never_falls(request, end - 1, end, calendar)
   }
 }

@@ -1,12 +1,13 @@
 // Groups each filter's requests by status and track, and works out each group's figures.
 import ./calendar { Calendar, Period }
 import ./limits { Limits }
-import ./processing { Outcome, Request, Status, Track }
-import ./request_log { RequestLog, Row }
+import ./processing { Outcome, Request, Status, Track, are_outcomes_of }
+import ./request_log { RequestLog, Row, requests_at }
 import ./saved_filters { SavedFilter }
 import ./selection
 import ./statistics { Days, Summary }
 import ./timeliness { Timeliness }
+import ./timeliness_rules { Terms }
 
 // `summary` is none if the group has no requests.
 pub data Group { status: Status, track: Track, count: Size, summary: Summary? }
@@ -48,10 +49,19 @@ spec fn Section.describes(self, requests: [Request], year: Period, calendar: Cal
     }
 }
 
-spec fn requests_at(log: RequestLog, positions: [Size]) -> [Request] {
-  require every at in positions { at < log.rows.size }
+spec fn Section.judges(
+  self,
+  log: RequestLog,
+  selected: [Size],
+  limits: Limits?,
+  year: Period,
+  calendar: Calendar,
+) -> Bool {
+  require every at in selected { at < log.rows.size }
 
-  positions.map(at => log.rows[at].request)
+  given = limits else return @timeliness is none
+  @timeliness is some(assessed)
+    and Terms { limits: given, year, calendar }.is_assessment_of(assessed, log, selected)
 }
 
 spec fn rows_in_year(rows: [Row], year: Period) -> [Row] {
@@ -84,6 +94,14 @@ pub fn build(
     }
   }
 
+  // With limits, and only then, each section judges those same requests against them.
+  claim if succeeds {
+    every at, section in result.sections {
+      selection.select(filters[at].condition, offered) returns selected
+        and section.judges(offered, selected, limits, year, calendar)
+    }
+  }
+
   // Only a filter that can't be applied stops the report.
   claim if every filter in filters { selection.select(filter.condition, offered) returns _ } {
     succeeds
@@ -112,6 +130,7 @@ pub fn build(
       section.title == filters[done].name
         and selection.select(filters[done].condition, offered) returns selected
         and section.describes(requests_at(offered, selected), year, calendar)
+        and section.judges(offered, selected, limits, year, calendar)
     }
 
     selected = selection.select(filter.condition, year_log) catch selection.Unusable(e) {
@@ -138,19 +157,6 @@ pub fn build(
   }
 
   Report { year, left_out: logged - outcomes.size, sections }
-}
-
-spec fn are_outcomes_of(
-  outcomes: [Outcome],
-  requests: [Request],
-  year: Period,
-  calendar: Calendar,
-) -> Bool {
-  outcomes.size == requests.size and every at, request in requests {
-    outcomes[at].track == request.track
-      and request.has_status(outcomes[at].status, year)
-      and outcomes[at].days == request.days_reported(year, calendar)
-  }
 }
 
 spec fn Group.holds(self, outcome: Outcome) -> Bool {

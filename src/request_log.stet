@@ -22,6 +22,12 @@ pub fn RequestLog.id_of(self, row: Row) -> Text? {
   if id.is_empty() { none } else { id }
 }
 
+pub spec fn requests_at(log: RequestLog, positions: [Size]) -> [Request] {
+  require every at in positions { at < log.rows.size }
+
+  positions.map(at => log.rows[at].request)
+}
+
 spec fn record_count(text: [u8]) -> Int { csv.table_of(text, ',').size }
 
 spec fn is_same_request(a: Row, b: Row, id_column: Int) -> Bool {

@@ -1,9 +1,10 @@
 // Judges the requests that a filter selects against their legal time limits.
 import ./calendar { Calendar, Day, Period }
 import ./limits { Limits }
-import ./processing { Outcome, Status, Track }
-import ./request_log { RequestLog }
+import ./processing { Outcome, Request, Status, Track, are_outcomes_of }
+import ./request_log { RequestLog, requests_at }
 import ./statistics { Tenths }
+import ./timeliness_rules { Terms, is_in_row }
 
 const max_listed = 10
 
@@ -17,8 +18,16 @@ pub data Tally {
   at_end: Size,
 }
 
-// A request that's in the backlog at the year's end.
-pub data Overdue { id: Text?, line: Int, track: Track, received: Day, since: Day, days_over: Int }
+// A request that's in the backlog at the year's end. `position` is its place among the year's rows.
+pub data Overdue {
+  position: Size,
+  id: Text?,
+  line: Int,
+  track: Track,
+  received: Day,
+  since: Day,
+  days_over: Int,
+}
 
 pub data Timeliness { limits: Limits, tallies: List<Tally>, longest: List<Overdue> }
 
@@ -33,6 +42,18 @@ data Standing {
   began_overdue: Bool,
 }
 
+spec fn Standing.describes(self, log: RequestLog, terms: Terms) -> Bool {
+  request = log.rows.get(@position)?.request else return false
+  @track == request.track
+    and @received == request.received
+    and @limit == terms.limit_of(request)
+    and request.has_status(@status, terms.year)
+    and @days_over == terms.days_over(request)
+    and @began_overdue == terms.at_start(request)
+    and (not @began_overdue and @days_over > 0) == terms.fell_overdue(request)
+    and @ended_overdue() == terms.at_end(request)
+}
+
 // `selected` has the positions of the requests in the log, and `outcomes` has the outcome of each.
 pub fn assess(
   log: RequestLog,
@@ -42,8 +63,19 @@ pub fn assess(
   year: Period,
   calendar: Calendar,
 ) -> Timeliness {
+  spec terms = Terms { limits, year, calendar }
+  proved require selected.strictly_sorted((a, b) => a < b)
+  proved require every at in selected { at < log.rows.size }
+  proved require are_outcomes_of(outcomes, requests_at(log, selected), year, calendar)
+  claim terms.is_assessment_of(result, log, selected)
+
   var standings = List<Standing>()
   for at, position in selected {
+    invariant standings.size == at
+    invariant every done, standing in standings {
+      standing.position == selected[done] and standing.describes(log, terms)
+    }
+
     standings.push(standing_of(log, position, outcomes[at], limits, year, calendar))
   }
 
@@ -54,7 +86,17 @@ pub fn assess(
     tally_of(standings, none),
   ]
 
-  longest = longest_overdue(standings).map(standing => overdue_of(log, standing, year, calendar))
+  prove every tally in tallies { terms.is_tally_of(tally, requests_at(log, selected)) } by {
+    same_counts(standings, log, selected, terms, tally.track)
+  }
+
+  first = longest_overdue(standings)
+  longest = first.map(standing => overdue_of(log, standing, year, calendar))
+  prove every at, entry in longest {
+    entry.position == first[at].position and terms.is_entry_in(entry, log)
+  }
+
+  proof same_order(longest, first, standings, log, selected, terms)
   Timeliness { limits, tallies, longest }
 }
 
@@ -66,8 +108,14 @@ fn standing_of(
   year: Period,
   calendar: Calendar,
 ) -> Standing {
+  proved require position < log.rows.size
+  proved require log.rows[position].request.has_status(outcome.status, year)
+  proved require outcome.days == log.rows[position].request.days_reported(year, calendar)
+  claim result.position == position and result.describes(log, Terms { limits, year, calendar })
+
   request = log.rows[position].request
   limit = limits.for_track(request.track) + request.extension
+  proof processing.falls_overdue_between(request, year.first - 1, year.last, limit, calendar)
   began_overdue =
     request.received < year.first and request.days_through(year.first - 1, calendar) > limit
   Standing {
@@ -99,10 +147,26 @@ fn Standing.comes_before(self, other: Standing) -> Bool {
   (-@days_over, @received, @position) < (-other.days_over, other.received, other.position)
 }
 
+spec fn are_first_in(longest: [Standing], standings: [Standing]) -> Bool {
+  longest.size == min(max_listed, standings.count(it => it.ended_overdue()))
+    and longest.strictly_sorted((a, b) => a.comes_before(b))
+    and every listed in longest { listed.ended_overdue() and standings.has(listed) }
+    and every standing in standings {
+      not standing.ended_overdue()
+        or longest.has(standing)
+        or (longest.size == max_listed and longest[max_listed - 1].comes_before(standing))
+    }
+}
+
 // Keeps just the first few as it goes, since sorting a large backlog for each filter is slow.
 fn longest_overdue(standings: [Standing]) -> List<Standing> {
+  proved require standings.strictly_sorted((a, b) => a.position < b.position)
+  claim are_first_in(result, standings)
+
   var longest = List<Standing>()
-  for standing in standings {
+  for at, standing in standings {
+    invariant are_first_in(longest, standings[..at])
+
     if not standing.ended_overdue() { continue }
     longest.insert(longest.partition_point(it => it.comes_before(standing)), standing)
     longest.truncate(max_listed)
@@ -112,8 +176,12 @@ fn longest_overdue(standings: [Standing]) -> List<Standing> {
 }
 
 fn overdue_of(log: RequestLog, standing: Standing, year: Period, calendar: Calendar) -> Overdue {
+  proved require log.rows.get(standing.position) is some(own)
+    and own.request.is_in_backlog(year.last, standing.limit, calendar)
+
   row = log.rows[standing.position]
   Overdue {
+    position: standing.position,
     id: log.id_of(row),
     line: row.line,
     track: standing.track,
@@ -125,7 +193,97 @@ fn overdue_of(log: RequestLog, standing: Standing, year: Period, calendar: Calen
 
 // Returns none if no request was closed.
 pub fn Tally.percent_on_time(self) -> Tenths? {
+  spec total = @closed_on_time + @closed_late
+  claim (result is none) == (total == 0)
+  claim if result is some(percent) {
+    percent.units * total <= 1000 * @closed_on_time < (percent.units + 1) * total
+  }
+
+  // One late request among millions still shows.
+  claim if result is some(percent) { (percent.units == 1000) == (@closed_late == 0) }
+
   closed = @closed_on_time + @closed_late
   if closed == 0 { return none }
   Tenths.units(1000 * @closed_on_time / closed)
+}
+
+// What's counted of the standings is true of the requests that they came from.
+proof fn same_counts(
+  standings: [Standing],
+  log: RequestLog,
+  selected: [Size],
+  terms: Terms,
+  track: Track?,
+) {
+  require standings.size == selected.size
+  require every at in selected { at < log.rows.size }
+  require every at, standing in standings {
+    standing.position == selected[at] and standing.describes(log, terms)
+  }
+
+  decreases selected.size
+
+  spec requests = requests_at(log, selected)
+  spec own = standings.filter(it => track is none or track == it.track)
+  claim own.count(it => it.status == :closed and it.days_over <= 0)
+    == requests.count(it => is_in_row(it, track) and terms.closed_on_time(it))
+  claim own.count(it => it.status == :closed and it.days_over > 0)
+    == requests.count(it => is_in_row(it, track) and terms.closed_late(it))
+  claim own.count(it => it.began_overdue)
+    == requests.count(it => is_in_row(it, track) and terms.at_start(it))
+  claim own.count(it => not it.began_overdue and it.days_over > 0)
+    == requests.count(it => is_in_row(it, track) and terms.fell_overdue(it))
+  claim own.count(it => it.ended_overdue())
+    == requests.count(it => is_in_row(it, track) and terms.at_end(it))
+
+  if selected.size > 0 {
+    same_counts(standings[..selected.size - 1], log, selected[..selected.size - 1], terms, track)
+  }
+}
+
+// The standings that come first are those of the requests that are longest overdue.
+proof fn same_order(
+  longest: [Overdue],
+  first: [Standing],
+  standings: [Standing],
+  log: RequestLog,
+  selected: [Size],
+  terms: Terms,
+) {
+  require standings.size == selected.size
+  require every at in selected { at < log.rows.size }
+  require every at, standing in standings {
+    standing.position == selected[at] and standing.describes(log, terms)
+  }
+
+  require are_first_in(first, standings), longest.size == first.size
+  require every at, entry in longest {
+    entry.position == first[at].position and terms.is_entry_in(entry, log)
+  }
+
+  claim terms.are_longest(longest, log, selected)
+
+  same_counts(standings, log, selected, terms, none)
+  prove longest.size == min(10, requests_at(log, selected).count(it => terms.at_end(it)))
+  prove every listed in first {
+    listed.describes(log, terms) and selected.has(listed.position)
+  }
+
+  prove every at, entry in longest {
+    every standing in standings {
+      terms.is_listed_before(entry, standing.position, log) == first[at].comes_before(standing)
+    }
+  }
+
+  prove every later in 0..longest.size {
+    every earlier in 0..later {
+      terms.is_listed_before(longest[earlier], longest[later].position, log)
+    }
+  }
+
+  prove every standing in standings {
+    not standing.ended_overdue()
+      or any entry in longest { entry.position == standing.position }
+      or every entry in longest { terms.is_listed_before(entry, standing.position, log) }
+  }
 }
