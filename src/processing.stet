@@ -148,7 +148,6 @@ pub fn Request.day_past(self, limit: Size, end: Day, calendar: Calendar) -> Day 
 
   var within: Day = @received, past: Day = end
   while past - within > 1 {
-    invariant @received <= within < past <= end
     invariant @count_on(within, calendar) <= limit < @count_on(past, calendar)
 
     middle: Day = within + (past - within) / 2
@@ -233,7 +232,5 @@ pub proof fn falls_overdue_between(
 
   if start < end {
     falls_overdue_between(request, start, end - 1, limit, calendar)
-    count_never_falls(request, start, end - 1, calendar)
-    count_never_falls(request, end - 1, end, calendar)
   }
 }

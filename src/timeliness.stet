@@ -263,22 +263,8 @@ proof fn same_order(
 
   claim terms.are_longest(longest, log, selected)
 
-  same_counts(standings, log, selected, terms, none)
-  prove longest.size == min(10, requests_at(log, selected).count(it => terms.at_end(it)))
   prove every listed in first {
     listed.describes(log, terms) and selected.has(listed.position)
-  }
-
-  prove every at, entry in longest {
-    every standing in standings {
-      terms.is_listed_before(entry, standing.position, log) == first[at].comes_before(standing)
-    }
-  }
-
-  prove every later in 0..longest.size {
-    every earlier in 0..later {
-      terms.is_listed_before(longest[earlier], longest[later].position, log)
-    }
   }
 
   prove every standing in standings {

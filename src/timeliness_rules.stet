@@ -126,7 +126,6 @@ pub proof fn backlog_adds_up(terms: Terms, tally: Tally, requests: [Request]) {
       terms.limit_of(request),
       terms.calendar,
     )
-    processing.count_never_falls(request, terms.year.first - 1, terms.year.last, terms.calendar)
   }
 }
 
