@@ -147,29 +147,42 @@ runs out of memory.
 - Each row's figures are right for its requests. The median of an even count is the mean of the two
   middle values, the average is to the nearest hundredth, and the 90th percentile is the actual
   value at the nearest rank.
+- With `--limit`, and only then, each section also judges the same requests against their limits and
+  extensions, with a row for each track and one that counts each request once. Every count is as
+  defined above, so each closed request is on time or late, by the same days as in the first table.
+  Neither option can change how that table's figures are worked out.
+- In every row, the backlog at the start, plus those that fell overdue, less those closed late, is the
+  backlog at the end. A year starts with the backlog that the year before ended with, provided that
+  the filter judges each request alike in both. That proviso is only tested, and has the exception
+  above.
+- `% on time` is rounded down, and is 100.0 just when some were closed and none was late.
+- `Longest overdue` has the first ten of the backlog at the end, or all of it if there are fewer, in
+  the order above and each with its own line, track, dates and days over. The day on which a request
+  fell overdue is never a weekend, a holiday or tolled. Finding its id is only tested.
 - A file that's accepted gives as many requests, holidays or filters as it has rows or lines, not
   counting the header, blank lines and comments.
 - A log that's accepted has no two rows with the same id and `received` date, apart from blank ids,
   and no toll that's wholly outside its request's dates.
 - A report is printed only if each day on which a reported request was open, through the year's end,
   is in a calendar year with a listed holiday, or if no holidays are listed.
-- The command works out the report from the three files and the year that it's given, never reads
-  the clock, and prints that report's text. If it finds a mistake, it prints no report and doesn't
-  exit with 0.
+- The command works out the report from the three files and the options that it's given, never
+  reads the clock, and prints that report's text. If it finds a mistake, it prints no report and
+  doesn't exit with 0.
 
 The proofs stop at these jobs, which are only tested:
 - **What a condition means.** It's proved that a request is selected just when the condition is
   judged true of it, but not that the judging is right, or which conditions are refused, including
   the three kinds that can't mean what they say. A separate model of the rules in NOTES.md is compared
   with it on every comparison among a set of columns and values, and on generated filters and logs.
-- **Reading the options and each row or line,** such as which dates and tolls a row holds, and what
-  counts as a mistake. The tests have examples of each, and damage each file. They're also all that
-  shows that good files are accepted.
+- **Reading the options and each row or line,** such as the limits, which dates, tolls and extension
+  a row holds, and what counts as a mistake. The tests have examples of each, and damage each file.
+  They're also all that shows that good files are accepted.
 - **What a mistake's message says,** including its line and a missing year. For missing holidays,
   repeated requests, stray tolls and bytes that aren't UTF-8, the tests check the whole message on
   generated inputs.
 - **Laying the figures out as text.** The tests compare the whole printed report with a day-by-day
-  model, on generated logs for calendar and fiscal years, and at both ends of each month's year.
+  model, on generated logs for calendar and fiscal years, with and without limits, and at both ends
+  of each month's year.
 
 A script also runs a million requests through the built program, with filters that list 10,000
-values, and requests that need holidays in 10,000 years.
+values, a backlog of a million, and requests that need holidays in 10,000 years.
