@@ -1,12 +1,11 @@
 # Notes
 
 ## Open question
-**Should `--limit` refuse a filter that selects a request in one year and not in the next?** The
-ticket wants filters to work as before, and a year to start with the backlog that the year before
-ended with. One kind of filter can't do both. `fee = paid`, between two columns, matches 9 with 9.00
-(or `yes` with `true`) only in a year where none of those columns' cells is other text, such as
-`n/a`. For now the filter works as before, so that all of a section's tables are about the same
-requests, and its backlog can then jump between the two years. No other kind of filter is affected.
+**Should `--next-business-day` take a day off when the new day of receipt wasn't being counted?** The
+ticket says that this day isn't counted, "so take one off". But it may be tolled, or come after the
+closing or the year's end. Taking one off would then drop a day that rule 1 counts, or give -1 days
+against rule 2. So those rules are kept, and nothing is taken off. A request that arrives on Saturday,
+is tolled on Monday and is closed on Wednesday took 2 days, with or without the option.
 
 ## Rules that must always hold
 1. A request's processing days are the business days from its receipt to its closing. No weekend,
@@ -24,7 +23,7 @@ requests, and its backlog can then jump between the two years. No other kind of 
    track, tests another column for equality with `''`, or orders a column against a quoted number.
 9. No report is printed if two rows, of any year, have the same id and the same `received` date,
    unless the id is blank.
-10. No report is printed if a toll, in any row, ends before the day of receipt or starts after the
+10. No report is printed if a toll, in any row, ends before the `received` date or starts after the
     day of closing.
 11. The report never depends on today's date.
 12. A request falls overdue on the processing day that takes its count past its track's limit plus
@@ -32,8 +31,8 @@ requests, and its backlog can then jump between the two years. No other kind of 
 13. The backlog on a day is the requests that are overdue and still pending when that day ends.
 14. In every row, the backlog at the start, plus those that fell overdue, less those closed late, is
     the backlog at the end.
-15. With the same files and limits, a year starts with the backlog that the year before ended with,
-    apart from the open question above.
+15. With the same files and options, a year starts with the backlog that the year before ended with,
+    whatever the filter.
 16. Each selected request that was closed in the year is either on time or late, judged by the same
     processing days as the first table. `All tracks` counts each request once.
 17. `% on time` is rounded down, so 100.0 means that none was late.
@@ -41,10 +40,20 @@ requests, and its backlog can then jump between the two years. No other kind of 
     table.
 19. With `--extensions`, no report is printed if that column is missing, or if its cell in a row of
     any year is neither blank nor plain digits from 0 to 9999.
+20. The day of receipt is the `received` date. With `--next-business-day`, if that's a weekend or a
+    listed holiday, it's the first later day that's neither. So the option changes nothing for a
+    request that arrived on a business day, and takes at most one day off any other.
+21. Only the count of processing days goes by a moved day of receipt, and it does in every table. The
+    filters, a request's years, every mistake, and the dates received and ties in `Longest overdue`
+    go by `received` as it's written.
+22. `=` and `!=` between two columns judge each row by its own two cells: as numbers if both are
+    numbers, as yes or no if both are, and otherwise as text. If either column is `received` or
+    `closed`, both are read as dates.
 
 ## Other rules
 - The day of receipt isn't counted and the day of closing is, so a request that's closed on the day
   it arrives took 0 days.
+- A toll doesn't move the day of receipt, so with `--next-business-day` that may be a tolled day.
 - A toll's first and last days are both tolled. One with no end, on a closed request, runs to its
   closing.
 - The year is a calendar year, unless `--last-month` makes it a fiscal year.
@@ -82,9 +91,8 @@ requests, and its backlog can then jump between the two years. No other kind of 
   always dates, except to `contains`, `starts_with` and `like`.
 - Quoted text counts as a number if a cell that held it would, so `fee > ' 1e3'` is refused too.
   Only `''` itself counts as empty, so `component = ' '` is accepted, and selects nothing.
-- Two columns are compared as dates, numbers or yes and no, if all their cells are. Otherwise `=`
-  compares them as text, and putting them in order is a mistake. So `fee = paid` stops matching 9
-  with 9.00 once any cell is `n/a`.
+- Two columns are put in order as dates, numbers or yes and no, if all their cells in the year are.
+  Otherwise that's a mistake.
 - A limit or an extension may have leading zeros. `--limit` has no spaces, even after a comma.
 - `--extensions` has to match a column's name exactly, and `''` doesn't name a column that has no
   name. Without the option, that column is like any other.
