@@ -70,6 +70,11 @@ A condition compares columns by `=`, `!=`, `<`, `<=`, `>`, `>=`, `in`, `contains
 don't. A column by itself asks whether it says `yes` or `true`, as opposed to `no`, `false` or
 nothing. A blank cell is `null`. A column's name goes in backticks unless it's one word.
 
+`=` and `!=` between two columns judge each row by its own two cells: as numbers if both are numbers,
+as yes or no if both are, and otherwise as text. So `fee = paid` matches 9 with 9.00 even if another
+row says `n/a`. A blank cell equals nothing, and a column that's compared with `received` or `closed`
+has to hold dates.
+
 These can't mean what they say, so they're mistakes anywhere in a condition, even if the log has no
 rows.
 
@@ -126,9 +131,8 @@ requests that are overdue and still pending when that day ends.
 limit. A cell is blank for none, or plain digits from 0 to 9999. Any other cell, in a row of any year,
 is a mistake, and so is a missing column. An extension never changes processing days.
 
-With the same files and limits, a year starts with the backlog that the year before ended with. **A
-filter that tests two columns for equality can be an exception,** since it may select a request in
-only one of the years. NOTES.md says when.
+With the same files and options, a year starts with the backlog that the year before ended with,
+whatever the filter.
 
 ## What's proved, and what's tested
 These are proved for all inputs. They're about the figures, once the files have been read and each
@@ -153,8 +157,7 @@ runs out of memory.
   Neither option can change how that table's figures are worked out.
 - In every row, the backlog at the start, plus those that fell overdue, less those closed late, is the
   backlog at the end. A year starts with the backlog that the year before ended with, provided that
-  the filter judges each request alike in both. That proviso is only tested, and has the exception
-  above.
+  the filter judges each request alike in both. That proviso is only tested.
 - `% on time` is rounded down, and is 100.0 just when some were closed and none was late.
 - `Longest overdue` has the first ten of the backlog at the end, or all of it if there are fewer, in
   the order above and each with its own line, track, dates and days over. The day on which a request

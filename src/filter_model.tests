@@ -42,7 +42,7 @@ table Cell    | text: Str    | meaning: Meaning? {
 const numbers: List<Cell> = [:nine, :hundred, :blank, :nine_again, :fraction, :refund]
 const flags: List<Cell> = [:yes, :no, :blank, :loud_true, :plain_false]
 
-// `note` holds cells of every kind.
+// `note` and `remark` hold cells of every kind.
 pub table Column | cells: List<Cell> {
   received       | [:january_5, :march_2]
   closed         | [:march_2, :blank, :next_year]
@@ -53,11 +53,12 @@ pub table Column | cells: List<Cell> {
   appealed       | flags
   component      | [:lower, :mixed_case, :blank, :upper, :longer]
   note           | copy Cell.all
+  remark         | copy Cell.all
   track          | [:simple, :complex, :expedited]
 }
 
 // A row has a choice from each column's cells.
-pub data Entry { choices: [u8; 10] }
+pub data Entry { choices: [u8; 11] }
 
 fn Entry.cell(self, column: Column) -> Cell {
   column.cells[Int(@choices[Int(column)]) % column.cells.size]
@@ -178,6 +179,17 @@ fn Comparison.kind(self, entries: [Entry]) -> Kind? {
   allowed.first_where(kind => sides.all(side => side.is_always(kind, entries)))
 }
 
+// `=` and `!=` between two columns go by the entry's own cells, and any other comparison by `kind`.
+fn Comparison.kind_in(self, entry: Entry, kind: Kind) -> Kind {
+  (:column(a), :equal | :unequal, :column(b)) = (@left, @operator, @right) else return kind
+  if a is :received | :closed or b is :received | :closed { return kind }
+  match (entry.cell(a).meaning, entry.cell(b).meaning) {
+    (some(:number(_)), some(:number(_))) => :number
+    (some(:flag(_)), some(:flag(_))) => :flag
+    else => :text
+  }
+}
+
 fn Comparison.holds(self, kind: Kind, entry: Entry) -> Bool {
   (some(left), some(right)) =
     (@left.read_as(kind, entry), @right.read_as(kind, entry)) else return @operator == :unequal
@@ -261,7 +273,7 @@ pub fn Condition.selects(self, entries: [Entry]) -> List<Int>? {
   match self {
     :compare(comparison) => {
       kind = try comparison.kind(entries)
-      positions(entries, at => comparison.holds(kind, entries[at]))
+      positions(entries, at => comparison.holds(comparison.kind_in(entries[at], kind), entries[at]))
     }
     :says_yes(column) => equals(column, :yes).selects(entries)
     :is_blank(column) => positions(entries, at => entries[at].cell(column) == :blank)
@@ -322,10 +334,13 @@ pub fn Condition.mended(self, entries: [Entry]) -> Condition {
 // A log that has every cell of every column.
 pub fn varied_entries() -> List<Entry> {
   List.filled_by(Cell.all.size, row => {
-    var choices = [u8(row); 10]
+    var choices = [u8(row); 11]
 
     // Columns with the same cells would otherwise always be equal.
     for column in [Column.paid, :appealed] { choices[Int(column)] = u8(row + row / 3) }
+
+    // Cells that mean the same are at most one place apart, so this pairs some of them.
+    choices[Int(Column.remark)] = u8(row + row % 2)
     Entry { choices }
   })
 }

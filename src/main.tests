@@ -420,9 +420,8 @@ test "the backlog adds up, and each year starts with what the last one left" (
   })
 }
 
-// See the open question in NOTES.md. The first row is closed in 2025, and makes that year's fees
-// text.
-test "two columns that are compared as text in one year can make the backlog jump" with scenarios {
+// The first row is closed in 2025, so only that year has a fee that isn't a number.
+test "a filter on two columns carries its backlog over, whatever other rows hold" with scenarios {
   with_example(() => {
     write_file(
       "log.csv",
@@ -433,7 +432,7 @@ test "two columns that are compared as text in one year can make the backlog jum
         """,
     )
     write_file("filters.txt", "Paid: fee = paid")
-    expect backlog_rows(run_command("{files} --year 2025 --limit 20").stdout)[0] == [0, 0, 0, 0]
+    expect backlog_rows(run_command("{files} --year 2025 --limit 20").stdout)[0] == [0, 1, 0, 1]
     expect backlog_rows(run_command("{files} --year 2026 --limit 20").stdout)[0] == [1, 0, 0, 1]
   })
 }

@@ -20,13 +20,13 @@ table Kind | description: Str {
   text     | "text"
 }
 
-// For every row, either its cell's value or whether an `in` lists that value.
-type Column = cells(List<Value>) | is_listed(List<Bool>)
+// For every row, either its cell's value or its answer to an `in` or to `=` between two columns.
+type Column = cells(List<Value>) | answers(List<Bool>)
 
 fn Column.value(self, at: Size) -> Value {
   match self {
     :cells(values) => values[at]
-    :is_listed(answers) => :bool(answers[at])
+    :answers(answers) => :bool(answers[at])
   }
 }
 
@@ -86,6 +86,15 @@ fn bind(filter: Filter, log: RequestLog, edit columns: Columns) -> Filter {
     :any_of(parts) => :any_of(parts.map(part => bind(part, log, edit columns)))
     :none_of(parts) => :none_of(parts.map(part => bind(part, log, edit columns)))
     :is_null(operand) => :is_null(bind_operand(operand, :text, log, edit columns))
+    :compare(:field(a), :equal, :field(b)) if not is_date_column(a) and not is_date_column(b) => {
+      (left, right) = (find_column(a, log), find_column(b, log))
+      key = "equal {left} {right}"
+      if not columns.has(key) {
+        columns[key] = :answers(log.rows.map(row => are_equal(row.cells[left], row.cells[right])))
+      }
+
+      filters.compare(key, :equal, :bool(true))
+    }
     :compare(left, comparison, right) => {
       if (left, right) is (:field(name), :value(value)) | (:value(value), :field(name)) {
         check_for_slip(log.columns[find_column(name, log)], comparison, value)
@@ -97,7 +106,7 @@ fn bind(filter: Filter, log: RequestLog, edit columns: Columns) -> Filter {
     }
     :one_of(:field(name), values) => {
       key = "list {columns.size}"
-      columns[key] = :is_listed(look_up_cells(name, values, log))
+      columns[key] = :answers(look_up_cells(name, values, log))
       filters.compare(key, :equal, :bool(true))
     }
     :one_of(constant, values) => {
@@ -144,6 +153,15 @@ fn look_up_cells(name: Name, values: [Value], log: RequestLog) -> List<Bool> {
   is_listed
 }
 
+// No other row has a say, so that a request gets the same answer in every year's report.
+fn are_equal(left: Str, right: Str) -> Bool {
+  if left.is_empty() or right.is_empty() { return false }
+  if left == right { return true }
+  [Kind.number, Kind.flag].any(kind => {
+    read_cell(left, kind) is some(a) and read_cell(right, kind) is some(b) and holds(a, :equal, b)
+  })
+}
+
 // Compares two values as a filter does, so that 9 equals 9.00.
 fn holds(left: Value, comparison: Comparison, right: Value) -> Bool {
   Filter.compare(:value(left), comparison, :value(right)).evaluate(_ => none, (_, _) => none)
@@ -188,25 +206,22 @@ fn kind_to_compare(left: Operand, comparison: Comparison, right: Operand, log: R
   if comparison is :contains | :starts_with | :like { return :text }
 
   // As text, `received > '3/1/2026'` would have an answer, but the wrong one.
-  if is_date_column(left) or is_date_column(right) { return :date }
+  if left is :field(name) and is_date_column(name) { return :date }
+  if right is :field(name) and is_date_column(name) { return :date }
 
   match (left, right) {
     (:value(value), _) | (_, :value(value)) => kind_of(value)
-    (:field(a), :field(b)) => shared_kind(find_column(a, log), comparison, find_column(b, log), log)
+    (:field(a), :field(b)) => kind_to_order(find_column(a, log), find_column(b, log), log)
   }
 }
 
-fn is_date_column(operand: Operand) -> Bool {
-  operand is :field(name) and name.text is "received" | "closed"
-}
+fn is_date_column(name: Name) -> Bool { name.text is "received" | "closed" }
 
-// Where two columns are compared, only their cells can say what they hold.
-fn shared_kind(a: Size, comparison: Comparison, b: Size, log: RequestLog) -> Kind {
+// Where two columns are put in order, only their cells can say what they hold.
+fn kind_to_order(a: Size, b: Size, log: RequestLog) -> Kind {
   for kind in [Kind.date, Kind.number, Kind.flag] {
     if log.rows.all(row => fits(row.cells[a], kind) and fits(row.cells[b], kind)) { return kind }
   }
-
-  if comparison == :equal { return :text }
 
   // Ordering mistyped dates or numbers as text would give wrong answers, so choose the kind that
   // was meant, and let reading the columns report the cell that's wrong.

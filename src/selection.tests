@@ -57,6 +57,20 @@ test "two columns are compared as what they hold" {
     == `code is "007" on line 2 of the log, which isn't a date (YYYY-MM-DD)`
 }
 
+test "two columns are equal or not by each row's own cells" {
+  equal: List<Str> = ["9,9.00", "1e3,1000", "-0,0", "yes,TRUE", "No,false", "n/a,n/a"]
+  unequal: List<Str> = ["9,10", "yes,no", "1,yes", "n/a,N/A", "9,n/a", "0,", ",no", ","]
+  rows = (equal + unequal).map(cells => "{cells},2026-01-05,,simple,\n")
+  log = request_log.parse("fee,paid,received,closed,track,tolled\n" + rows.join(""))
+  expect select(filters.parse("fee = paid"), log) == [0, 1, 2, 3, 4, 5]
+  expect select(filters.parse("paid != fee"), log) == [6, 7, 8, 9, 10, 11, 12, 13]
+}
+
+test "a column that's tested for equality with received or closed has to hold dates" {
+  expect selected_by(each("code = received", "closed != code"))
+    == `code is "007" on line 2 of the log, which isn't a date (YYYY-MM-DD)`
+}
+
 test "a mistake is reported even where it wouldn't change the answer" {
   for (filter, message) in [
     ("componnet = 'x'", `the log has no column named "componnet"`),
@@ -148,6 +162,24 @@ test "a drawn filter selects what the model does, or both refuse it" (
   entries: List<Entry>,
 ) {
   expect_model_answers([condition, condition.mended(entries)], entries)
+}
+
+// Each year's report offers the filters other rows. If those had a say, the backlog could jump
+// between years. The model only supplies the inputs here.
+test "a row gets the same answer by itself as among any others" (
+  drawn: Condition,
+  others: List<Entry>,
+) {
+  entries = filter_model.varied_entries() + others
+  log = request_log.parse(filter_model.log_text(entries))
+  for source in [drawn.mended(entries).source(), "note = remark", "fee != note", "fee < paid"] {
+    filter = filters.parse(source)
+    selected = select(filter, log)
+    for at, row in log.rows {
+      alone = select(filter, RequestLog { columns: log.columns, rows: [row] })
+      expect (source, alone.has(0)) == (source, selected.has(at))
+    }
+  }
 }
 
 // A drawn condition is seldom deep, and a drawn log is often short.
