@@ -42,7 +42,7 @@ UTF-8 is a mistake, on the line of its first bad byte.
 | `track` | `simple`, `complex` or `expedited` |
 | `tolled` | the periods when the clock was stopped, if any, as in `2026-03-04..2026-03-10;2026-04-01..`. One with no last day runs to the closing, or hasn't ended. |
 
-A tolled period that ends before the day of receipt, or starts after the day of closing, is a mistake.
+A tolled period that ends before the `received` date, or starts after the day of closing, is a mistake.
 
 If there's a column named `id`, a row with the same id and `received` date as an earlier one is a
 mistake, whatever its year. Ids are compared as case-sensitive text, and blank ones never match. The
@@ -52,8 +52,9 @@ same id with another date is a different request.
 number, other than a year or the holiday's own day as in `2026-07-04 July 4th`.
 
 List at least one holiday in each calendar year in which a reported request was open, from its
-receipt through its closing, or through the year's last day if it's pending. Otherwise the first such
-request is a mistake, even if no filter selects it, and the message gives its earliest missing year.
+`received` date through its closing, or through the year's last day if it's pending. Otherwise the
+first such request is a mistake, even if no filter selects it, and the message gives its earliest
+missing year.
 **A year that's only partly listed can't be noticed.** A file with no dates means that there are no
 holidays.
 
@@ -89,6 +90,14 @@ Counting starts on the day after receipt, and runs through the day of closing, o
 last day for a pending request. Weekends, holidays and tolled days are left out, and a tolled period
 includes its first and last days. A request that was closed before the year, or received after it,
 isn't offered to the filters, and the report says how many of those there were.
+
+With `--next-business-day`, a request whose `received` date is a weekend or a listed holiday has the
+first later business day as its day of receipt. So one that arrives on Saturday and is closed on
+Monday took 0 days and not 1. That holds in every table, so such a request also falls overdue one
+processing day later. **Nothing is taken off if that day wasn't being counted anyway,** because it's
+tolled, or comes after the closing or the year's end. Everything else goes by `received` as it's
+written: the filters, the years in which a request is reported, every mistake, and the `Received`
+column and ties in `Longest overdue`. The report doesn't say whether the option was given.
 
 The report never depends on today's date. **If the year isn't over, pending requests are still
 counted through its last day,** so their figures include days that are yet to come.

@@ -4,6 +4,8 @@ import time
 // A day, counted from Thursday, January 1, 1970.
 pub type Day = time.DayNumber
 
+pub const end_of_time: Day = time.Date { year: 9999, month: 12, day: 31 }.day_number()
+
 // The days from `first` through `last`, including both.
 pub data Period { first: Day, last: Day } where first <= last
 
@@ -55,8 +57,9 @@ pub proof fn weekends_are_saturdays_and_sundays(date: time.Date) {
 }
 
 // A holiday that falls on a weekend, or is listed again, isn't kept, so that subtracting the
-// holidays from the weekdays takes no day away twice.
-pub type Calendar { holidays: List<Day> }
+// holidays from the weekdays takes no day away twice. With `defers_receipt`, a request that arrives
+// on a day off is received on the next business day.
+pub type Calendar { holidays: List<Day>, pub readonly defers_receipt: Bool }
   claim @holidays.strictly_sorted((a, b) => a < b)
   claim every holiday in @holidays { not is_weekend(holiday) }
 
@@ -64,14 +67,47 @@ pub spec fn Calendar.is_business_day(self, day: Int) -> Bool {
   not is_weekend(day) and every holiday in @holidays { holiday != day }
 }
 
-pub fn Calendar.new(listed: [Day]) -> Calendar {
+// The day of receipt of a request that arrived on `day`. No count goes past the last date there is,
+// so this doesn't look for a business day after that.
+pub spec fn Calendar.receipt_of(self, day: Int) -> Int {
+  decreases end_of_time - day
+
+  if not @defers_receipt or @is_business_day(day) or day >= end_of_time { return day }
+  @receipt_of(day + 1)
+}
+
+pub fn Calendar.new(listed: [Day], defers_receipt: Bool = false) -> Calendar {
+  claim result.defers_receipt == defers_receipt
   claim every day: Day {
     result.is_business_day(day) == (not is_weekend(day) and not listed.has(day))
   }
 
   var holidays = listed.filter(day => days_since_monday(day) < 5).sorted()
   holidays.dedup()
-  Calendar { holidays }
+  Calendar { holidays, defers_receipt }
+}
+
+// Returns the day of receipt, or `end` if that comes first. Holidays may run on for years, so this
+// searches.
+pub fn Calendar.receipt_by(self, arrived: Day, end: Day) -> Day {
+  require arrived <= end
+  claim result == min(@receipt_of(arrived), end)
+
+  if not @defers_receipt or not @is_day_off(arrived) { return arrived }
+  var off_through: Day = arrived, receipt: Day = end
+  while receipt - off_through > 1 {
+    middle: Day = off_through + (receipt - off_through) / 2
+    if @business_days(arrived, middle) > 0 { receipt = middle } else { off_through = middle }
+  }
+
+  receipt
+}
+
+fn Calendar.is_day_off(self, day: Day) -> Bool {
+  claim result == not @is_business_day(day)
+
+  days_since_monday(day) >= 5
+    or @holidays.get(@holidays.partition_point(holiday => holiday < day)) == day
 }
 
 // Counts the business days that come after `start`, up to and including `end`.

@@ -41,3 +41,23 @@ test "a year is the twelve months that end with its last month" {
   expect year_ending(1, 1) == period("0000-02-01", "0001-01-31")
   expect year_ending(9999, 12) == period("9999-01-01", "9999-12-31")
 }
+
+test "a request from a day off is received on the next business day, if receipt is deferred" {
+  listed = [day("2026-11-26"), day("2026-11-27"), day("2026-11-30")]
+  (arrived, receipt) = each(
+    ("2026-11-25", "2026-11-25"),
+    ("2026-11-26", "2026-12-01"),
+    ("2026-11-30", "2026-12-01"),
+    ("2026-12-05", "2026-12-07"),
+    ("0000-01-01", "0000-01-03"),
+  )
+
+  expect Calendar.new(listed, true).receipt_by(day(arrived), end_of_time) == day(receipt)
+  expect Calendar.new(listed, false).receipt_by(day(arrived), end_of_time) == day(arrived)
+}
+
+test "the search for a business day stops at the end, even if no later date is one" {
+  calendar = Calendar.new([day("9999-12-30"), end_of_time], defers_receipt: true)
+  expect calendar.receipt_by(day("2026-03-07"), day("2026-03-08")) == day("2026-03-08")
+  expect calendar.receipt_by(day(each("9999-12-30", "9999-12-31")), end_of_time) == end_of_time
+}

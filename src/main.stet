@@ -21,6 +21,7 @@ data Options {
   last_month: time.Month = 12,  // the month of YEAR that ends a fiscal year, such as 9
   limit: Limits?,  // the legal limit in processing days, as 20, or as 20,30,10 for each track
   extensions: Text?,  // the log's column of days to add to each request's own limit
+  next_business_day: Bool,  // receive a weekend or holiday request on the next business day
 } where extensions is none or limit is not none, "--extensions needs --limit"
 
 Options is cli.Cli {
@@ -30,7 +31,8 @@ Options is cli.Cli {
   year as "--year YEAR",
   last_month as "--last-month MONTH",
   limit as "--limit DAYS",
-  extensions as "--extensions COLUMN"
+  extensions as "--extensions COLUMN",
+  next_business_day as "--next-business-day"
 }
 
 // The ways that a run can fail. Each one holds the message for the user.
@@ -56,7 +58,9 @@ fn run(options: Options) {
           identical(parsed, log) and column == options.extensions
         }
         and any saved_filters.parse(_) returned parsed { identical(parsed, filters) }
-        and any holidays.parse(_) returned listed { business_days == Calendar.new(listed) }
+        and any holidays.parse(_) returned listed {
+          business_days == Calendar.new(listed, options.next_business_day)
+        }
     }
   }
 
@@ -112,7 +116,8 @@ fn run(options: Options) {
     fail mistake_in(options.log, mistake)
   }
 
-  annual = report.build(log, filters, year, Calendar.new(days_off), options.limit) catch mistake {
+  business_days = Calendar.new(days_off, defers_receipt: options.next_business_day)
+  annual = report.build(log, filters, year, business_days, options.limit) catch mistake {
     fail mistake_in(options.filters, mistake)
   }
 
@@ -127,6 +132,13 @@ fn report_error(exit_code: u8, message: Str) -> u8 {
   io.report(exit_code, "annual-report: {system.unquoted_line(message)}")
 }
 
+// `reject_repeats` only covers options that take a value. Whatever follows `--` is an operand.
+fn is_flag_repeated(flag: Str) -> Bool {
+  args = Env.args()
+  end = args.find_where(arg => arg == "--") else args.size
+  args[..end].count(arg => arg == flag) > 1
+}
+
 fn main() -> u8 {
   claim if result == 0 { run never failed }
 
@@ -139,6 +151,10 @@ fn main() -> u8 {
 
   options = cli.read<Options>("annual-report", reject_repeats: true) catch e {
     return cli.report(e)
+  }
+
+  if is_flag_repeated("--next-business-day") {
+    return report_error(2, "--next-business-day was given twice (see --help)")
   }
 
   run(options) catch failure {

@@ -319,6 +319,31 @@ test "an option that's given twice is refused, so that no file is ignored" with 
   })
 }
 
+test "--next-business-day takes no value, is given once, and is in the help" with scenarios {
+  with_example(() => {
+    expect run_command("{arguments} --next-business-day=yes")
+      == refused(2, "--next-business-day doesn't take a value (see --help)")
+    expect run_command("{arguments} --next-business-day --next-business-day")
+      == refused(2, "--next-business-day was given twice (see --help)")
+    expect run_command("--help").stdout.contains("\n  --next-business-day ")
+  })
+}
+
+// The year ends on a Sunday, so the day of receipt is in the next one, which lists no holiday.
+test "a request stays in the year of its received date, and needs no later holidays"
+    with scenarios {
+  with_example(() => {
+    write_file("log.csv", fee_header + "a,simple,2023-12-30,,2023-12-30..2023-12-31,\n")
+    write_file("filters.txt", "In 2023: received < 2024-01-01")
+    write_file("holidays.txt", "2023-12-25")
+    ran = run_command("{files} --year 2023 --next-business-day")
+    expect without_padding(ran.stdout).lines()[7..9] == [
+      "Pending at year's end Count Median Average Lowest Highest 90th pct",
+      "Simple 1 0.0 0.00 0 0 0",
+    ]
+  })
+}
+
 test "a reader that goes away ends the tool with 141" with scenarios {
   with_example(() => {
     process = start_command(arguments)

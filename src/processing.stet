@@ -13,7 +13,8 @@ pub type Status = closed | pending
 // The days that are added to a request's time limit.
 pub type Extension = Int where 0 <= it <= 9999
 
-// The tolled periods may be in any order, overlap, or reach outside the request's own dates.
+// `received` is the date in the log, and the calendar says which day of receipt that gives. The
+// tolled periods may be in any order, overlap, or reach outside the request's own dates.
 pub data Request {
   track: Track,
   received: Day,
@@ -68,7 +69,12 @@ spec fn days_taken(calendar: Calendar, tolled: [Period], start: Int, end: Int) -
 
 // The processing days through the request's closing or the year's end, whichever comes first.
 pub spec fn Request.days_reported(self, year: Period, calendar: Calendar) -> Int {
-  days_taken(calendar, @tolled, @received, min(@closed else year.last, year.last))
+  days_taken(
+    calendar,
+    @tolled,
+    calendar.receipt_of(@received),
+    min(@closed else year.last, year.last),
+  )
 }
 
 pub spec fn are_outcomes_of(
@@ -86,7 +92,7 @@ pub spec fn are_outcomes_of(
 
 // The request's count when the day ends. It stops at the closing.
 spec fn Request.count_on(self, day: Int, calendar: Calendar) -> Int {
-  days_taken(calendar, @tolled, @received, min(@closed else day, day))
+  days_taken(calendar, @tolled, calendar.receipt_of(@received), min(@closed else day, day))
 }
 
 pub spec fn Request.falls_overdue_on(self, day: Int, limit: Int, calendar: Calendar) -> Bool {
@@ -102,8 +108,8 @@ pub spec fn Request.is_in_backlog(self, day: Int, limit: Int, calendar: Calendar
   @count_on(day, calendar) > limit and not (@closed is some(closing) and closing <= day)
 }
 
-// Returns the days from the request's receipt through its closing or the year's end, or none if
-// it's another year's.
+// Returns the days from the date received through the closing or the year's end, or none if the
+// request is another year's.
 pub fn Request.open_period(self, year: Period) -> Period? {
   last = min(@closed else year.last, year.last)
   if @received > year.last or last < year.first { return none }
@@ -126,15 +132,15 @@ pub fn Request.outcome(self, year: Period, calendar: Calendar) -> Outcome? {
 
   end = (try @open_period(year)).last
   status: Status = if @closed == end { :closed } else { :pending }
-  Outcome { status, track: @track, days: processing_days(calendar, @tolled, @received, end) }
+  Outcome { status, track: @track, days: @days_through(end, calendar) }
 }
 
 // Returns the processing days that the request would have taken if it were closed on `day`.
 pub fn Request.days_through(self, day: Day, calendar: Calendar) -> Int {
   require @received <= day
-  claim result == days_taken(calendar, @tolled, @received, day)
+  claim result == days_taken(calendar, @tolled, calendar.receipt_of(@received), day)
 
-  processing_days(calendar, @tolled, @received, day)
+  processing_days(calendar, @tolled, calendar.receipt_by(@received, day), day)
 }
 
 // Returns the processing day that takes the request's count past `limit`, which has to have

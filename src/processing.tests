@@ -62,3 +62,28 @@ test "the count passes a limit on a processing day, and not on a day that's left
   (limit, date) = each((1, "2026-01-16"), (2, "2026-01-20"), (3, "2026-01-23"))
   expect request.day_past(limit, day(each(date, "9999-12-31")), calendar) == day(date)
 }
+
+// Returns the days of a request that arrives on a Saturday, without and with deferred receipt.
+fn days_from_saturday(closed: Str, tolled: List<Period> = []) -> (Int, Int) {
+  request = Request { track: :simple, received: day("2026-03-07"), closed: day(closed), tolled }
+  (
+    request.days_through(day(closed), Calendar.new([])),
+    request.days_through(day(closed), Calendar.new([], defers_receipt: true)),
+  )
+}
+
+test "a deferred day of receipt isn't counted" {
+  expect days_from_saturday("2026-03-09") == (1, 0)
+  expect days_from_saturday("2026-03-11") == (3, 2)
+  expect days_from_saturday("2026-03-11", [period("2026-03-07", "2026-03-08")]) == (3, 2)
+  expect days_from_saturday("2026-03-11", [period("2026-03-10", "2026-03-10")]) == (2, 1)
+}
+
+test "a deferred day of receipt that's tolled is left out only once" {
+  expect days_from_saturday("2026-03-11", [period("2026-03-09", "2026-03-09")]) == (2, 2)
+  expect days_from_saturday("2026-03-11", [period("2026-03-07", "2026-03-11")]) == (0, 0)
+}
+
+test "a request that's closed before its deferred day of receipt took no days" {
+  expect days_from_saturday(each("2026-03-07", "2026-03-08")) == (0, 0)
+}

@@ -1,15 +1,11 @@
 // Reads the request log, a CSV file with one row for each request.
 import csv
-import time
 import unicode
-import ./calendar { Day, Period }
+import ./calendar { Day, Period, end_of_time }
 import ./input { Mistake, parse_day }
 import ./processing { Extension, Request, Track }
 
 const required_columns = ["received", "closed", "track", "tolled"]
-
-// A toll that hasn't ended runs through the last day there is.
-const end_of_time: Day = time.Date { year: 9999, month: 12, day: 31 }.day_number()
 
 // A row keeps all of its cells, trimmed, since a filter may ask about any column.
 pub data Row { line: Int, cells: List<Text>, request: Request }
