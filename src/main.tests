@@ -4,7 +4,7 @@ import csv
 import time
 import server/scenarios { CommandResult, run_command, start_command, write_file }
 import ./limit_examples
-import ./model { Case, Law, Near, Year, expected_mistake, expected_report }
+import ./model { Case, Law, Near, Office, Year, expected_mistake, expected_report }
 
 const example_log: [u8] = embed "../example/requests.csv"
 const example_filters: [u8] = embed "../example/filters.txt"
@@ -358,16 +358,19 @@ fn without_padding(report: Str) -> Text {
   report.lines().map(line => line.words().list().join(" ") + "\n").join("")
 }
 
-fn expect_model_answer(options: Str, year: Year, cases: [Case], holidays: [time.Date], law: Law?) {
+fn expect_model_answer(options: Str, year: Year, cases: [Case], office: Office, law: Law?) {
   write_file("log", model_header + cases.map(case => case.row(year)).join(""))
-  write_file("holidays", holidays.map(date => "{date}\n").join(""))
+  write_file("holidays", office.holidays.map(date => "{date}\n").join(""))
   write_file("filters", "All: true\nLicensing: component = 'licensing' and not referred_in")
-  ran = run_command("log --filters filters --holidays holidays {options} {law?.options() else ""}")
-  if expected_mistake(cases, year, holidays) is some(mistake) {
+  flag = if office.next_business_day { "--next-business-day" } else { "" }
+  ran = run_command(
+    "log --filters filters --holidays holidays {options} {flag} {law?.options() else ""}"
+  )
+  if expected_mistake(cases, year, office.holidays) is some(mistake) {
     expect ran == refused(1, "log:{mistake}")
   } else {
     expect (ran.exit_code, ran.stderr) == (0, "")
-    expect without_padding(ran.stdout) == expected_report(cases, year, holidays, law)
+    expect without_padding(ran.stdout) == expected_report(cases, year, office, law)
   }
 }
 
@@ -379,6 +382,7 @@ fn expect_model_report(
   cases: [Case],
   days_off: [Near],
   law: Law? = none,
+  next_business_day: Bool = false,
 ) {
   holidays = days_off.map(near => near.date(year))
   forgotten = cases
@@ -386,10 +390,17 @@ fn expect_model_report(
     .map(missing => time.Date { year: missing, month: 7, day: 4 })
   mended = cases.map(case => case.without_stray_tolls(year))
   expect expected_mistake(mended, year, holidays + forgotten) is none
+  office = Office { holidays, next_business_day }
   scenarios.run(main, autostart: false, () => {
-    expect_model_answer(options, year, cases, holidays, law)
-    expect_model_answer(options, year, mended, holidays, law)
-    expect_model_answer(options, year, mended, holidays + forgotten, law)
+    expect_model_answer(options, year, cases, office, law)
+    expect_model_answer(options, year, mended, office, law)
+    expect_model_answer(
+      options,
+      year,
+      mended,
+      Office { ..office, holidays: holidays + forgotten },
+      law,
+    )
   })
 }
 
@@ -416,6 +427,15 @@ test "any report with limits matches the model" (
   expect_model_report(options_for(year), year, cases, days_off, law)
 }
 
+test "any report with --next-business-day matches the model" (
+  year: Year,
+  cases: List<Case>,
+  days_off: List<Near>,
+  law: Law?,
+) with scenarios {
+  expect_model_report(options_for(year), year, cases, days_off, law, next_business_day: true)
+}
+
 // Returns the four figures in each row of the first backlog table.
 fn backlog_rows(report: Str) -> List<List<Int>> {
   lines = report.lines()
@@ -429,6 +449,7 @@ test "the backlog adds up, and each year starts with what the last one left" (
   cases: List<Case>,
   law: Law,
 ) with scenarios {
+  flag = each("", "--next-business-day")
   year = Year { number: 2026, last_month }
   log = model_header + cases.map(case => case.without_stray_tolls(year).row(year)).join("")
   with_example(() => {
@@ -437,7 +458,7 @@ test "the backlog adds up, and each year starts with what the last one left" (
     var left = [0, 0, 0, 0].list()
     for number in 2025..=2027 {
       options = options_for(Year { number, last_month })
-      rows = backlog_rows(run_command("{files} {options} {law.options()}").stdout)
+      rows = backlog_rows(run_command("{files} {options} {flag} {law.options()}").stdout)
       expect rows.map(row => row[0]) == left
       expect rows.all(row => row[0] + row[1] - row[2] == row[3])
       left = rows.map(row => row[3])
@@ -469,6 +490,17 @@ test "requests at both ends of every month's fiscal year match the model" with s
   expect_model_report(options_for(year), year, model.edge_cases(), [])
   law = Law { simple: 1, complex: 1, expedited: 1 }
   expect_model_report(options_for(year), year, model.edge_cases(), [], law)
+
+  // With these holidays, a day of receipt can move into the next year, or past the last date.
+  ends = [Near { is_year_end: false, offset: -1 }, Near { is_year_end: true, offset: 0 }]
+  expect_model_report(
+    options_for(year),
+    year,
+    model.edge_cases(),
+    ends,
+    law,
+    next_business_day: true,
+  )
 }
 
 table Input | file: Str      | contents: [u8] {

@@ -25,6 +25,11 @@ pub data Case {
 pub type YearNumber = Int where 1 <= it <= 9999
 pub data Year { number: YearNumber, last_month: time.Month }
 
+// What --holidays and --next-business-day say.
+pub data Office { holidays: List<Date>, next_business_day: Bool = false }
+
+fn Office.is_open(self, date: Date) -> Bool { date.weekday() <= 5 and not @holidays.has(date) }
+
 // What --limit and --extensions say. The limits are short enough to run out among the dates at one
 // end of the year.
 pub type ShortLimit = Int where 1 <= it <= 9
@@ -111,33 +116,35 @@ fn Toll.includes(self, date: Date, year: Year) -> Bool {
 }
 
 // Lists the request's processing days, as far as the year's end.
-fn Case.processing_dates(self, year: Year, holidays: [Date]) -> List<Date> {
+fn Case.processing_dates(self, year: Year, office: Office) -> List<Date> {
   (received, closed) = span(@a, @b, year)
-  received.through(year.last()).filter(date => {
-    date != received
-      and date <= (closed else date)
-      and date.weekday() <= 5
-      and not holidays.has(date)
-      and not @tolls.any(toll => toll.includes(date, year))
-  })
+  var dates = received.through(year.last())
+    .filter(date => date != received and date <= (closed else date) and office.is_open(date))
+
+  // The first of them is then the day of receipt, whether it's tolled or not.
+  if office.next_business_day and not office.is_open(received) and not dates.is_empty() {
+    _ = dates.remove(0)
+  }
+
+  dates.filter(date => not @tolls.any(toll => toll.includes(date, year)))
 }
 
 // Returns whether the request was closed in the year, and its days, or none if it's another year's.
-fn Case.outcome(self, year: Year, holidays: [Date]) -> (Bool, Int)? {
+fn Case.outcome(self, year: Year, office: Office) -> (Bool, Int)? {
   (received, closed) = span(@a, @b, year)
   if received > year.last() or (closed is some(date) and date < year.first()) { return none }
   is_closed = closed is some(date) and date <= year.last()
-  (is_closed, @processing_dates(year, holidays).size)
+  (is_closed, @processing_dates(year, office).size)
 }
 
 // Returns the processing day that takes the count past the limit, if it comes by the year's end.
-fn Case.overdue_since(self, year: Year, holidays: [Date], law: Law) -> Date? {
-  @processing_dates(year, holidays).get(law.own_limit(self))
+fn Case.overdue_since(self, year: Year, office: Office, law: Law) -> Date? {
+  @processing_dates(year, office).get(law.own_limit(self))
 }
 
 // Returns the calendar years that the request needs a holiday in, and that have none.
 pub fn Case.missing_years(self, year: Year, holidays: [Date]) -> List<time.Year> {
-  if holidays.is_empty() or @outcome(year, holidays) is none { return [] }
+  if holidays.is_empty() or @outcome(year, Office { holidays }) is none { return [] }
   (received, closed) = span(@a, @b, year)
   var years = List<time.Year>()
   for date in received.through(year.last()) {
@@ -195,10 +202,10 @@ fn figures(values: [Int]) -> Text {
   "{count} {median} {average} {sorted[0]} {sorted[count - 1]} {sorted[rank - 1]}"
 }
 
-fn timeliness_figures(cases: [Case], year: Year, holidays: [Date], law: Law) -> Text {
+fn timeliness_figures(cases: [Case], year: Year, office: Office, law: Law) -> Text {
   var on_time = 0, late = 0
   for case in cases {
-    some((true, days)) = case.outcome(year, holidays) else continue
+    some((true, days)) = case.outcome(year, office) else continue
     if days > law.own_limit(case) { late += 1 } else { on_time += 1 }
   }
 
@@ -208,20 +215,20 @@ fn timeliness_figures(cases: [Case], year: Year, holidays: [Date], law: Law) -> 
   "{on_time} {late} {tenths / 10}.{tenths % 10}"
 }
 
-fn timeliness_table(cases: [Case], year: Year, holidays: [Date], law: Law) -> Text {
+fn timeliness_table(cases: [Case], year: Year, office: Office, law: Law) -> Text {
   var text = "\nTimeliness Limit Closed on time Closed late % on time\n"
   for (track, title) in lanes {
     own = cases.filter(case => case.track == track)
-    text.add("{title} {law.limit(track)} {timeliness_figures(own, year, holidays, law)}\n")
+    text.add("{title} {law.limit(track)} {timeliness_figures(own, year, office, law)}\n")
   }
 
-  text + "All tracks - {timeliness_figures(cases, year, holidays, law)}\n"
+  text + "All tracks - {timeliness_figures(cases, year, office, law)}\n"
 }
 
-fn backlog_figures(cases: [Case], year: Year, holidays: [Date], law: Law) -> Text {
+fn backlog_figures(cases: [Case], year: Year, office: Office, law: Law) -> Text {
   var at_start = 0, fell = 0, late = 0, at_end = 0
   for case in cases {
-    since = case.overdue_since(year, holidays, law) else continue
+    since = case.overdue_since(year, office, law) else continue
     (_, closed) = span(case.a, case.b, year)
     if since < year.first() and (closed else year.first()) >= year.first() { at_start += 1 }
     if since >= year.first() { fell += 1 }
@@ -232,22 +239,22 @@ fn backlog_figures(cases: [Case], year: Year, holidays: [Date], law: Law) -> Tex
   "{at_start} {fell} {late} {at_end}"
 }
 
-fn backlog_table(cases: [Case], year: Year, holidays: [Date], law: Law) -> Text {
+fn backlog_table(cases: [Case], year: Year, office: Office, law: Law) -> Text {
   var text = "\nBacklog At start Fell overdue Closed late At end\n"
   for (track, title) in lanes {
     own = cases.filter(case => case.track == track)
-    text.add("{title} {backlog_figures(own, year, holidays, law)}\n")
+    text.add("{title} {backlog_figures(own, year, office, law)}\n")
   }
 
-  text + "All tracks {backlog_figures(cases, year, holidays, law)}\n"
+  text + "All tracks {backlog_figures(cases, year, office, law)}\n"
 }
 
 // Each case comes with its line in the log.
-fn longest_table(lines: [(Int, Case)], year: Year, holidays: [Date], law: Law) -> Text {
+fn longest_table(lines: [(Int, Case)], year: Year, office: Office, law: Law) -> Text {
   var backlog = List<(Int, Date, Text)>()
   for (line, case) in lines {
-    some((false, days)) = case.outcome(year, holidays) else continue
-    since = case.overdue_since(year, holidays, law) else continue
+    some((false, days)) = case.outcome(year, office) else continue
+    since = case.overdue_since(year, office, law) else continue
     (received, _) = span(case.a, case.b, year)
     over = days - law.own_limit(case)
     title = lanes[Int(case.track)].1
@@ -260,7 +267,7 @@ fn longest_table(lines: [(Int, Case)], year: Year, holidays: [Date], law: Law) -
     + backlog.first_items(10).map(entry => entry.2).join("")
 }
 
-fn section(name: Str, lines: [(Int, Case)], year: Year, holidays: [Date], law: Law?) -> Text {
+fn section(name: Str, lines: [(Int, Case)], year: Year, office: Office, law: Law?) -> Text {
   cases = lines.map(line => line.1)
   var text = "\n== {name} ==\n"
   for (is_closed, heading) in [(true, "Closed in the year"), (false, "Pending at year's end")] {
@@ -269,7 +276,7 @@ fn section(name: Str, lines: [(Int, Case)], year: Year, holidays: [Date], law: L
       var values = List<Int>()
       for case in cases {
         if case.track == track
-            and case.outcome(year, holidays) is some((closed, days))
+            and case.outcome(year, office) is some((closed, days))
             and closed == is_closed {
           values.push(days)
         }
@@ -280,18 +287,18 @@ fn section(name: Str, lines: [(Int, Case)], year: Year, holidays: [Date], law: L
   }
 
   if law is some(given) {
-    text.add(timeliness_table(cases, year, holidays, given))
-    text.add(backlog_table(cases, year, holidays, given))
-    text.add(longest_table(lines, year, holidays, given))
+    text.add(timeliness_table(cases, year, office, given))
+    text.add(backlog_table(cases, year, office, given))
+    text.add(longest_table(lines, year, office, given))
   }
 
   text
 }
 
 // The columns are set apart by single spaces.
-pub fn expected_report(cases: [Case], year: Year, holidays: [Date], law: Law?) -> Text {
+pub fn expected_report(cases: [Case], year: Year, office: Office, law: Law?) -> Text {
   var text = "Processing time in business days, {year.first()} to {year.last()}\n"
-  left_out = cases.count(case => case.outcome(year, holidays) is none)
+  left_out = cases.count(case => case.outcome(year, office) is none)
   if left_out > 0 {
     noun = if left_out == 1 { "request" } else { "requests" }
     text.add("Left out: {left_out} {noun} closed before the year or received after it\n")
@@ -301,6 +308,6 @@ pub fn expected_report(cases: [Case], year: Year, holidays: [Date], law: Law?) -
   for at, case in cases { lines.push((at + 2, case)) }
   licensing = lines.filter(((_, case)) => case.component == :licensing and not case.referred_in)
   text
-    + section("All", lines, year, holidays, law)
-    + section("Licensing", licensing, year, holidays, law)
+    + section("All", lines, year, office, law)
+    + section("Licensing", licensing, year, office, law)
 }
