@@ -3,8 +3,9 @@ import codec
 import csv
 import time
 import server/scenarios { CommandResult, run_command, start_command, write_file }
-import ./limit_examples
+import ./limit_examples { Example }
 import ./model { Case, Law, Near, Office, Year, expected_mistake, expected_report }
+import ./receipt_examples
 
 const example_log: [u8] = embed "../example/requests.csv"
 const example_filters: [u8] = embed "../example/filters.txt"
@@ -233,11 +234,7 @@ test "a log needs no ids, and the holidays need no dates" with scenarios {
   })
 }
 
-test "the owner's examples of reports with limits" with scenarios {
-  example = each(
-    limit_examples.limit_for_each_track, limit_examples.tolls, limit_examples.extensions,
-    limit_examples.fiscal_2025, limit_examples.fiscal_2026, limit_examples.ties_past_ten,
-  )
+fn expect_report_of(example: Example) {
   with_example(() => {
     write_file("log.csv", example.log)
     write_file("filters.txt", example.filters)
@@ -245,6 +242,23 @@ test "the owner's examples of reports with limits" with scenarios {
     expect run_command("{files} {example.options}")
       == CommandResult { stdout: example.report + "\n" }
   })
+}
+
+test "the owner's examples of reports with limits" with scenarios {
+  example = each(
+    limit_examples.limit_for_each_track, limit_examples.tolls, limit_examples.extensions,
+    limit_examples.fiscal_2025, limit_examples.fiscal_2026, limit_examples.ties_past_ten,
+    limit_examples.two_columns,
+  )
+  expect_report_of(example)
+}
+
+test "the owner's examples of requests that arrive on a day off" with scenarios {
+  example = each(
+    receipt_examples.weekends, receipt_examples.without_the_option, receipt_examples.holidays,
+    receipt_examples.limit_and_ties, receipt_examples.fiscal_2025, receipt_examples.fiscal_2026,
+  )
+  expect_report_of(example)
 }
 
 test "a bad extension stops the report, even in another year's row" with scenarios {
