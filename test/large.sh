@@ -73,3 +73,24 @@ expect_line ' 9 Complex 0000-01-01 0038-04-30 2598876'
 awk 'BEGIN { for (year = 0; year < 10000; year++) printf "%04d-12-25\n", year }' > holidays.txt
 "$PROGRAM" log.csv --filters filters.txt --holidays holidays.txt --year 9999 > out
 expect_line ' Complex 100000 2601725.0 2601725.00 2601725 2601725 2601725'
+
+# A million arrive at the start of a century of holidays, so they're received on January 2, 2026.
+# Finding that day doesn't step through the century. Half of them have paid their fee.
+awk 'BEGIN {
+  split("31 28 31 30 31 30 31 31 30 31 30 31", days)
+  for (year = 1926; year < 2026; year++)
+    for (month = 1; month <= 12; month++)
+      for (day = 1; day <= days[month] + (month == 2 && year % 4 == 0); day++)
+        printf "%d-%02d-%02d\n", year, month, day
+  print "2026-01-01"
+}' > holidays.txt
+awk 'BEGIN {
+  print "id,received,closed,track,tolled,fee,paid"
+  for (id = 0; id < 1000000; id++)
+    printf "%d,1926-01-01,,simple,,%d,%s\n", id, id, id % 2 ? "n/a" : id ".00"
+}' > log.csv
+echo 'Paid: fee = paid' > filters.txt
+(ulimit -t 60; "$PROGRAM" log.csv --filters filters.txt --holidays holidays.txt --year 2026 \
+  --limit 20 --next-business-day > out)
+expect_line ' Simple 500000 259.0 259.00 259 259 259'
+expect_line ' 0 Simple 1926-01-01 2026-02-02 239'
