@@ -71,6 +71,12 @@ pub spec fn Calendar.is_business_day(self, day: Int) -> Bool {
 // so this doesn't look for a business day after that.
 pub spec fn Calendar.receipt_of(self, day: Int) -> Int {
   decreases end_of_time - day
+  claim result >= day and every skipped in day..result { not @is_business_day(skipped) }
+  claim if @defers_receipt {
+    @is_business_day(result) or result >= end_of_time
+  } else {
+    result == day
+  }
 
   if not @defers_receipt or @is_business_day(day) or day >= end_of_time { return day }
   @receipt_of(day + 1)
@@ -93,10 +99,18 @@ pub fn Calendar.receipt_by(self, arrived: Day, end: Day) -> Day {
   require arrived <= end
   claim result == min(@receipt_of(arrived), end)
 
-  if not @defers_receipt or not @is_day_off(arrived) { return arrived }
+  if not @defers_receipt or arrived == end or not @is_day_off(arrived) { return arrived }
   var off_through: Day = arrived, receipt: Day = end
   while receipt - off_through > 1 {
+    invariant off_through < @receipt_of(arrived)
+    invariant min(@receipt_of(arrived), end) <= receipt
+
     middle: Day = off_through + (receipt - off_through) / 2
+    prove if @receipt_of(arrived) <= middle {
+      range_list(arrived + 1, middle + 1)[@receipt_of(arrived) - arrived - 1]
+        == @receipt_of(arrived)
+    }
+
     if @business_days(arrived, middle) > 0 { receipt = middle } else { off_through = middle }
   }
 

@@ -240,3 +240,35 @@ pub proof fn falls_overdue_between(
     falls_overdue_between(request, start, end - 1, limit, calendar)
   }
 }
+
+// Deferring receipt takes one day off a request that arrived on a day off, once its day of receipt
+// has come, and unless that day is tolled. It changes no other count, on any day.
+pub proof fn deferring_takes_off_one_day(
+  request: Request,
+  day: Day,
+  plain: Calendar,
+  deferring: Calendar,
+) {
+  require not plain.defers_receipt, deferring.defers_receipt
+  require every other: Int {
+    plain.is_business_day(other) == deferring.is_business_day(other)
+  }
+
+  decreases day - request.received
+
+  spec receipt = deferring.receipt_of(request.received)
+  spec saved = request.count_on(day, plain) - request.count_on(day, deferring)
+  claim saved == Int(
+    not plain.is_business_day(request.received)
+      and request.received < receipt <= min(request.closed else day, day)
+      and is_processing_day(plain, request.tolled, receipt)
+  )
+
+  // Nobody is made later, or let off more than a day, however many days off there are in a row.
+  claim 0 <= saved <= 1
+  claim if plain.is_business_day(request.received) { saved == 0 }
+
+  if request.received < day {
+    deferring_takes_off_one_day(request, day - 1, plain, deferring)
+  }
+}
