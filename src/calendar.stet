@@ -102,6 +102,7 @@ pub fn Calendar.receipt_by(self, arrived: Day, end: Day) -> Day {
   if not @defers_receipt or arrived == end or not @is_day_off(arrived) { return arrived }
   var off_through: Day = arrived, receipt: Day = end
   while receipt - off_through > 1 {
+    // The answer comes after `off_through`, and no later than `receipt`.
     invariant off_through < @receipt_of(arrived)
     invariant min(@receipt_of(arrived), end) <= receipt
 

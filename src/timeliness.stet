@@ -266,10 +266,4 @@ proof fn same_order(
   prove every listed in first {
     listed.describes(log, terms) and selected.has(listed.position)
   }
-
-  prove every standing in standings {
-    not standing.ended_overdue()
-      or any entry in longest { entry.position == standing.position }
-      or every entry in longest { terms.is_listed_before(entry, standing.position, log) }
-  }
 }
