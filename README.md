@@ -151,6 +151,10 @@ runs out of memory.
   the Saturdays and Sundays.
 - A request's days are exactly those in its span that aren't a weekend, a listed holiday or tolled.
   So a day that's tolled twice is left out once, and the result is never negative.
+- That span starts after the `received` date, or with `--next-business-day`, after the first business
+  day on or after it. The option takes exactly one day off a request that arrived on a day off, once
+  its day of receipt has come and unless that day is tolled. It changes no other count of days, so
+  none for a request that arrived on a business day.
 - A request that was open on any day of the year is closed or pending, as its dates say, and never
   both. The filters are offered just those requests. "Left out" counts all the others, so the two
   add up to the log.
@@ -163,7 +167,7 @@ runs out of memory.
 - With `--limit`, and only then, each section also judges the same requests against their limits and
   extensions, with a row for each track and one that counts each request once. Every count is as
   defined above, so each closed request is on time or late, by the same days as in the first table.
-  Neither option can change how that table's figures are worked out.
+  Neither `--limit` nor `--extensions` can change how that table's figures are worked out.
 - In every row, the backlog at the start, plus those that fell overdue, less those closed late, is the
   backlog at the end. A year starts with the backlog that the year before ended with, provided that
   the filter judges each request alike in both. That proviso is only tested.
@@ -186,6 +190,7 @@ The proofs stop at these jobs, which are only tested:
   judged true of it, but not that the judging is right, or which conditions are refused, including
   the three kinds that can't mean what they say. A separate model of the rules in NOTES.md is compared
   with it on every comparison among a set of columns and values, and on generated filters and logs.
+  Another test checks that a row gets the same answer by itself as among others.
 - **Reading the options and each row or line,** such as the limits, which dates, tolls and extension
   a row holds, and what counts as a mistake. The tests have examples of each, and damage each file.
   They're also all that shows that good files are accepted.
@@ -193,8 +198,9 @@ The proofs stop at these jobs, which are only tested:
   repeated requests, stray tolls and bytes that aren't UTF-8, the tests check the whole message on
   generated inputs.
 - **Laying the figures out as text.** The tests compare the whole printed report with a day-by-day
-  model, on generated logs for calendar and fiscal years, with and without limits, and at both ends
-  of each month's year.
+  model, on generated logs for calendar and fiscal years, with and without limits and
+  `--next-business-day`, and at both ends of each month's year.
 
 A script also runs a million requests through the built program, with filters that list 10,000
-values, a backlog of a million, and requests that need holidays in 10,000 years.
+values, a backlog of a million, a century of holidays in a row, and requests that need holidays in
+10,000 years.
