@@ -144,46 +144,56 @@ With the same files and options, a year starts with the backlog that the year be
 whatever the filter.
 
 ## What's proved, and what's tested
-These are proved for all inputs. They're about the figures, once the files have been read and each
-condition judged, and those jobs are only tested. Nothing proves that the command never crashes or
-runs out of memory.
+The rules below are proved for all inputs, but only of the dates, tolls and options as the command
+read them. Reading those, judging a filter's condition and laying the figures out as text are only
+tested. Nothing proves that the command never crashes or runs out of memory.
+
+**Counting days**
 - The year is exactly the twelve months that end with its last month, and the weekends are exactly
   the Saturdays and Sundays.
-- A request's days are exactly those in its span that aren't a weekend, a listed holiday or tolled.
-  So a day that's tolled twice is left out once, and the result is never negative.
-- That span starts after the `received` date, or with `--next-business-day`, after the first business
-  day on or after it. The option takes exactly one day off a request that arrived on a day off, once
-  its day of receipt has come and unless that day is tolled. It changes no other count of days, so
-  none for a request that arrived on a business day.
+- A request's days run from the day after receipt through its closing or the year's end, whichever
+  comes first. Weekends, listed holidays and tolled days are left out, and no others. So a day that's
+  tolled twice is left out once, and the result is never negative.
+- The day of receipt is the `received` date, or with `--next-business-day`, the first business day on
+  or after it.
+- That option changes nothing for a request that arrived on a business day. It takes exactly one day
+  off any other, unless the new day of receipt is tolled, or comes after the closing or the year's
+  end. Then it takes off none.
+
+**The first table**
 - A request that was open on any day of the year is closed or pending, as its dates say, and never
-  both. The filters are offered just those requests. "Left out" counts all the others, so the two
-  add up to the log.
+  both. The filters see just those requests, and "Left out" counts all the others.
 - There's a section for each filter, in order and under its name, with a row for each status and
   track. Each request that the filter selects is counted exactly once, in the row for its own status
   and track and with its own days, and no other request is counted.
 - Each row's figures are right for its requests. The median of an even count is the mean of the two
   middle values, the average is to the nearest hundredth, and the 90th percentile is the actual
-  value at the nearest rank.
-- With `--limit`, and only then, each section also judges the same requests against their limits and
+  value at the nearest rank. All this holds with or without `--limit` and `--extensions`.
+
+**The legal time limit**
+- With `--limit`, and only then, each section also judges its requests against their limits and
   extensions, with a row for each track and one that counts each request once. Every count is as
-  defined above, so each closed request is on time or late, by the same days as in the first table.
-  Neither `--limit` nor `--extensions` can change how that table's figures are worked out.
+  "The legal time limit" defines it above. So each closed request is either on time or late, by the
+  same days as in the first table.
 - In every row, the backlog at the start, plus those that fell overdue, less those closed late, is the
-  backlog at the end. A year starts with the backlog that the year before ended with, provided that
-  the filter judges each request alike in both. That proviso is only tested.
+  backlog at the end.
+- A year starts with the backlog that the year before ended with, if both reports use the same files
+  and options, and the filter gives each request the same answer in both years. That a filter does so
+  is only tested.
 - `% on time` is rounded down, and is 100.0 just when some were closed and none was late.
 - `Longest overdue` has the first ten of the backlog at the end, or all of it if there are fewer, in
-  the order above and each with its own line, track, dates and days over. The day on which a request
-  fell overdue is never a weekend, a holiday or tolled. Finding its id is only tested.
+  the order given above. Each has the right track, dates and days over, and none fell overdue on a
+  weekend, a holiday or a tolled day. That it's shown under the right id is only tested.
+
+**Files and mistakes**
 - A file that's accepted gives as many requests, holidays or filters as it has rows or lines, not
   counting the header, blank lines and comments.
-- A log that's accepted has no two rows with the same id and `received` date, apart from blank ids,
-  and no toll that's wholly outside its request's dates.
-- A report is printed only if each day on which a reported request was open, through the year's end,
-  is in a calendar year with a listed holiday, or if no holidays are listed.
-- The command works out the report from the three files and the options that it's given, never
-  reads the clock, and prints that report's text. If it finds a mistake, it prints no report and
-  doesn't exit with 0.
+- No two of the requests have the same id and `received` date, apart from blank ids, and none has a
+  toll that's wholly outside its dates. That no id or toll is lost in reading a row is only tested.
+- If any holidays are listed, a report is printed only if there's one in each calendar year in which a
+  reported request was open, up to the report's last day.
+- The command prints the report on the three files and the options that it's given, and never reads
+  the clock. If it finds a mistake in a file, it prints no report and doesn't exit with 0.
 
 The proofs stop at these jobs, which are only tested:
 - **What a condition means.** It's proved that a request is selected just when the condition is
