@@ -3,6 +3,7 @@ import codec
 import csv
 import time
 import server/scenarios { CommandResult, run_command, start_command, write_file }
+import ./helpers { no_column }
 import ./limit_examples { Example }
 import ./model { Case, Law, Near, Office, Year, expected_mistake, expected_report }
 import ./receipt_examples
@@ -124,6 +125,28 @@ test "a filter that can't mean what it says is refused, even if the log has no r
   with_example(() => {
     expect run_on(fee_header + rows, "All: true\nSlip: {condition}\n", new_year)
       == refused(1, `filters.txt:2: filter "Slip": ` + message)
+  })
+}
+
+const case_header = "id,track,received,closed,tolled,Case Type\n"
+const case_rows = """
+  a,simple,2026-03-02,2026-03-31,,appeal
+  b,simple,2026-03-02,2026-03-03,,initial
+  c,complex,2026-11-02,,,initial
+  """
+
+test "a column's name in double quotes is refused, even if the log has no rows" with scenarios {
+  log = case_header + each(case_rows, "")
+  condition = each(
+    `"Case Type" != 'appeal'`,
+    `"Case Type" = 'appeal'`,
+    `true or not ("closed" != null)`,
+    "1 = null",
+  )
+
+  with_example(() => {
+    expect run_on(log, "All: true\nSlip: {condition}\n", "")
+      == refused(1, `filters.txt:2: filter "Slip": ` + no_column)
   })
 }
 
