@@ -110,6 +110,8 @@ fn Operand.source(self) -> Text {
   }
 }
 
+fn Operand.is_quoted(self) -> Bool { self is :literal(literal) and literal.meaning is :text(_) }
+
 // Returns none for a blank cell, or for one that isn't of this kind.
 fn Operand.read_as(self, kind: Kind, entry: Entry) -> Meaning? {
   cell = match self {
@@ -149,7 +151,8 @@ pub data Comparison { left: Operand, operator: Operator, right: Operand }
 fn Comparison.is_slip(self) -> Bool {
   (column, literal) = match (@left, @right) {
     (:column(a), :literal(b)) | (:literal(b), :column(a)) => (a, b)
-    else => return false
+    (:literal(_), :literal(_)) => return @left.is_quoted() or @right.is_quoted()
+    (:column(_), :column(_)) => return false
   }
 
   match @operator {
@@ -232,10 +235,10 @@ fn is_like(text: [Char], pattern: [Char]) -> Bool {
 pub type Condition =
   | compare(Comparison)
   | says_yes(Column)
-  | is_blank(Column)
-  | is_filled(Column)
-  | among(Column, List<Literal>)
-  | not_among(Column, List<Literal>)
+  | is_blank(Operand)
+  | is_filled(Operand)
+  | among(Operand, List<Literal>)
+  | not_among(Operand, List<Literal>)
   | constant(Bool)
   | negated(Condition)
   | both(Condition, Condition)
@@ -247,10 +250,10 @@ pub fn Condition.source(self) -> Text {
   match self {
     :compare(it) => "{it.left.source()} {it.operator.source} {it.right.source()}"
     :says_yes(column) => column.name
-    :is_blank(column) => "{column.name} = null"
-    :is_filled(column) => "{column.name} != null"
-    :among(column, values) => "{column.name} in ({list_source(values)})"
-    :not_among(column, values) => "{column.name} not in ({list_source(values)})"
+    :is_blank(left) => "{left.source()} = null"
+    :is_filled(left) => "{left.source()} != null"
+    :among(left, values) => "{left.source()} in ({list_source(values)})"
+    :not_among(left, values) => "{left.source()} not in ({list_source(values)})"
     :constant(answer) => "{answer}"
     :negated(part) => "not {part.grouped_if(part is :both(_, _) | :either(_, _))}"
     :both(a, b) => "{a.grouped_if(a is :either(_, _))} and {b.grouped_if(b is :either(_, _))}"
@@ -264,8 +267,8 @@ fn Condition.grouped_if(self, is_needed: Bool) -> Text {
 
 fn list_source(values: [Literal]) -> Text { values.map(value => value.source).join(", ") }
 
-fn equals(column: Column, value: Literal) -> Condition {
-  :compare(Comparison { left: :column(column), operator: :equal, right: :literal(value) })
+fn equals(left: Operand, value: Literal) -> Condition {
+  :compare(Comparison { left, operator: :equal, right: :literal(value) })
 }
 
 // Returns the positions of the entries that pass, or none if any part of the filter is a mistake.
@@ -275,15 +278,17 @@ pub fn Condition.selects(self, entries: [Entry]) -> List<Int>? {
       kind = try comparison.kind(entries)
       positions(entries, at => comparison.holds(comparison.kind_in(entries[at], kind), entries[at]))
     }
-    :says_yes(column) => equals(column, :yes).selects(entries)
-    :is_blank(column) => positions(entries, at => entries[at].cell(column) == :blank)
-    :is_filled(column) => positions(entries, at => entries[at].cell(column) != :blank)
-    :among(column, values) => {
+    :says_yes(column) => equals(:column(column), :yes).selects(entries)
+    :is_blank(:column(column)) => positions(entries, at => entries[at].cell(column) == :blank)
+    :is_filled(:column(column)) => positions(entries, at => entries[at].cell(column) != :blank)
+    :is_blank(:literal(_)) | :is_filled(:literal(_)) => none
+    :among(left, values) => {
+      if left.is_quoted() { return none }
       var passing = List<Int>()
-      for value in values { passing.append(try equals(column, value).selects(entries)) }
+      for value in values { passing.append(try equals(left, value).selects(entries)) }
       positions(entries, at => passing.has(at))
     }
-    :not_among(column, values) => Condition.negated(:among(column, values)).selects(entries)
+    :not_among(left, values) => Condition.negated(:among(left, values)).selects(entries)
     :constant(answer) => positions(entries, _ => answer)
     :negated(part) => {
       passing = try part.selects(entries)
@@ -320,14 +325,17 @@ pub fn Condition.mended(self, entries: [Entry]) -> Condition {
       suitable.map(it => Condition.compare(it)) else Condition.constant(true)
     }
     :says_yes(_) => :says_yes(:referred_in)
-    :among(column, values) => {
-      :among(column, values.filter(value => equals(column, value).selects(entries) is not none))
+    :is_blank(_) => :is_blank(:column(:note))
+    :is_filled(_) => :is_filled(:column(:note))
+    :among(left, values) if left.is_quoted() => Condition.among(:column(:note), values).mended(entries)
+    :among(left, values) => {
+      :among(left, values.filter(value => equals(left, value).selects(entries) is not none))
     }
-    :not_among(column, values) => :negated(Condition.among(column, values).mended(entries))
+    :not_among(left, values) => :negated(Condition.among(left, values).mended(entries))
     :negated(part) => :negated(part.mended(entries))
     :both(a, b) => :both(a.mended(entries), b.mended(entries))
     :either(a, b) => :either(a.mended(entries), b.mended(entries))
-    :is_blank(_) | :is_filled(_) | :constant(_) => self
+    :constant(_) => self
   }
 }
 

@@ -1,4 +1,6 @@
 import ./filter_model { Condition, Entry }
+import ./helpers { no_column }
+import ./saved_filters
 
 const log_text = """
   id,component,referred_in,fee,paid,code,due,received,closed,track,tolled
@@ -98,6 +100,46 @@ test "a slip's message says what to write, ahead of any complaint about its kind
   number = each("007", "+.5", "1e3", "\u{a0}10 ")
   expect selected_by("due <= '{number}'")
     == "due would be compared with \"{number}\" as text. To compare numbers, drop the quotes"
+}
+
+// Returns the message, whether it comes from reading the filter or from applying it.
+fn refusal_of(condition: Str, log: RequestLog) -> Text? {
+  saved = saved_filters.parse("A: {condition}") catch e {
+    return copy e.message.trim_prefix(`filter "A": `)
+  }
+
+  _ = select(saved[0].condition, log) catch Unusable(e) { return e.message }
+  none
+}
+
+// Each comparison comes with the columns and values in it.
+fn comparisons_among(operands: [Text], values: [Text]) -> List<(Text, List<Text>)> {
+  var found = List<(Text, List<Text>)>()
+  for left in operands {
+    for right in operands {
+      for operator in filter_model.Operator.all {
+        found.push(("{left} {operator.source} {right}", [left, right]))
+      }
+    }
+
+    found.push(("{left} in ()", [left]))
+    for value in values { found.push(("{left} not in (1, {value})", [left, value])) }
+  }
+
+  found
+}
+
+test "just the comparisons with quoted text or null and no column are told to name one" {
+  place = each("?", "true or not (?)", "(? or fee > 1) and closed != null", `code != 'a\'' and ?`)
+  log = request_log.parse(each(log_text, log_text.lines()[0]))
+  columns: List<Text> = ["code", "`fee`", "is_null", "`null`"]
+  text_or_null: List<Text> = [`"code"`, "'1'", "''", "'null'", "null", "NULL"]
+  values: List<Text> = text_or_null + ["1", "true", "2026-01-05"]
+  for (comparison, parts) in comparisons_among(columns + values, values) {
+    is_slip = parts.any(part => text_or_null.has(part)) and not parts.any(part => columns.has(part))
+    condition = place.replace("?", comparison)
+    expect (condition, refusal_of(condition, log) == no_column) == (condition, is_slip)
+  }
 }
 
 test "text that only looks like a slip is compared as text" {
