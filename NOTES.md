@@ -49,6 +49,8 @@ is tolled on Monday and is closed on Wednesday took 2 days, with or without the 
 22. `=` and `!=` between two columns judge each row by its own two cells: as numbers if both are
     numbers, as yes or no if both are, and otherwise as text. If either column is `received` or
     `closed`, both are read as dates.
+23. No report is printed if any part of a filter compares quoted text or `null` without naming a
+    column.
 
 ## Other rules
 - The day of receipt isn't counted and the day of closing is, so a request that's closed on the day

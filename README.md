@@ -69,7 +69,8 @@ with `#` is a comment.
 A condition compares columns by `=`, `!=`, `<`, `<=`, `>`, `>=`, `in`, `contains`, `starts_with` and
 `like`, joined by `and`, `or`, `not` and parentheses. Text goes in quotes, and dates and numbers
 don't. A column by itself asks whether it says `yes` or `true`, as opposed to `no`, `false` or
-nothing. A blank cell is `null`. A column's name goes in backticks unless it's one word.
+nothing. A blank cell is `null`. A column's name goes in backticks unless it's one word. **Double
+quotes always mean text,** so `"fee" = paid` asks whether `paid` holds the word fee.
 
 `=` and `!=` between two columns judge each row by its own two cells: as numbers if both are numbers,
 as yes or no if both are, and otherwise as text. So `fee = paid` matches 9 with 9.00 even if another
@@ -84,6 +85,7 @@ rows.
 | `track` by `=`, `!=` or `in`, with text that isn't a track | `track = 'Simple'` | `track = 'simple'` |
 | another column by `=`, `!=` or `in`, with `''` | `tolled != ''` | `tolled != null` |
 | a column by `<`, `<=`, `>` or `>=`, with a number in quotes | `fee > '10'` | `fee > 10` |
+| quoted text or `null`, with no column | `"Case Type" = 'appeal'` | `` `Case Type` = 'appeal' `` |
 
 ## How days are counted
 Counting starts on the day after receipt, and runs through the day of closing, or through the year's
@@ -198,7 +200,7 @@ tested. Nothing proves that the command never crashes or runs out of memory.
 The proofs stop at these jobs, which are only tested:
 - **What a condition means.** It's proved that a request is selected just when the condition is
   judged true of it, but not that the judging is right, or which conditions are refused, including
-  the three kinds that can't mean what they say. A separate model of the rules in NOTES.md is compared
+  the four kinds that can't mean what they say. A separate model of the rules in NOTES.md is compared
   with it on every comparison among a set of columns and values, and on generated filters and logs.
   Another test checks that a row gets the same answer by itself as among others.
 - **Reading the options and each row or line,** such as the limits, which dates, tolls and extension

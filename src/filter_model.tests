@@ -327,7 +327,8 @@ pub fn Condition.mended(self, entries: [Entry]) -> Condition {
     :says_yes(_) => :says_yes(:referred_in)
     :is_blank(_) => :is_blank(:column(:note))
     :is_filled(_) => :is_filled(:column(:note))
-    :among(left, values) if left.is_quoted() => Condition.among(:column(:note), values).mended(entries)
+    :among(left, values) if left.is_quoted() =>
+      Condition.among(:column(:note), values).mended(entries)
     :among(left, values) => {
       :among(left, values.filter(value => equals(left, value).selects(entries) is not none))
     }

@@ -1,7 +1,9 @@
 // Reads the report's saved filters, where each line is NAME: CONDITION.
 import filters { Filter }
+import scan
 import unicode
 import ./input { Line, Mistake }
+import ./selection { Unusable }
 
 pub data SavedFilter { name: Text, line: Int, condition: Filter }
 
@@ -44,9 +46,44 @@ fn parse_line(line: Line) -> SavedFilter {
     fail Mistake { line: line.number, message: "the filter has no name" }
   }
 
-  condition = filters.parse(unicode.trim(source)) catch e {
-    fail mistake(line.number, name, e.public_message())
+  condition = parse_condition(unicode.trim(source)) catch Unusable(e) {
+    fail mistake(line.number, name, e.message)
   }
 
   SavedFilter { name, line: line.number, condition }
 }
+
+fn parse_condition(source: Str) -> Filter {
+  filters.parse(source) catch e {
+    // The parser would only say to move the null in `null = "closed"`, which lacks a column too.
+    if with_text_for_null(source) is some(filter) { selection.check_for_columns(filter) }
+    fail Unusable { message: e.public_message() }
+  }
+}
+
+fn with_text_for_null(source: Str) -> Filter? {
+  pieces =
+    pieces_of(source).map(piece => if piece.equals_no_case_ascii("null") { "''" } else { piece })
+  filters.parse(pieces.join("")) catch _ { none }
+}
+
+// Splits a condition into words, parts in quotes or backticks, and the characters between them.
+fn pieces_of(source: Str) -> List<Str> {
+  var pieces = List<Str>(), scanner = scan.new(source)
+  loop {
+    start = scanner.offset()
+    first = scanner.next() else return pieces
+    if first is '"' | '\'' | '`' {
+      while scanner.next() is some(c) and c != first {
+        if c == '\\' { _ = scanner.next() }
+      }
+    } else if is_in_word(first) {
+      _ = scanner.eat_chars_while(is_in_word)
+    }
+
+    pieces.push(scanner.text_since(start))
+  }
+}
+
+// The parser takes any character outside ASCII for a letter.
+fn is_in_word(c: Char) -> Bool { c is 'a'..='z' | 'A'..='Z' | '0'..='9' | '_' or Int(c) > 127 }

@@ -14,6 +14,7 @@ test "a line that isn't a filter is refused" {
   expect mistake_in(": true") == "1: the filter has no name"
   expect mistake_in("A: true\nA: false") == `2: filter "A": an earlier filter has the same name`
   expect mistake_in("\nA: fee == 1") == `2: filter "A": expected one = and not two at byte 5`
+  expect mistake_in("A: null = closed") == `1: filter "A": null can only come after = or !=`
   expect mistake_in("# none") == "1: there are no filters. To select every request, write All: true"
 }
 

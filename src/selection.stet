@@ -69,6 +69,7 @@ pub fn select(filter: Filter, log: RequestLog) -> List<Size> {
 }
 
 fn BoundFilter.new(filter: Filter, log: RequestLog) -> BoundFilter {
+  check_for_columns(filter)
   var columns = Columns()
   bound = bind(filter, log, edit columns)
   BoundFilter { filter: bound, columns }
@@ -77,6 +78,27 @@ fn BoundFilter.new(filter: Filter, log: RequestLog) -> BoundFilter {
 // Returns none if the filter has no answer for the row.
 fn BoundFilter.passes(self, at: Size) -> Bool? {
   @filter.evaluate(name => (try @columns.get(name.text)).value(at), (_, _) => none)
+}
+
+// Refuses a comparison that has quoted text or null, and no column. In `"Case Type" = 'appeal'`
+// both sides are text, so every row would get the same answer.
+pub fn check_for_columns(filter: Filter) {
+  if lacks_column(filter) {
+    fail Unusable {
+      message: "no column is named in one of its comparisons. A column's name goes in backticks, not in quotes",
+    }
+  }
+}
+
+fn lacks_column(filter: Filter) -> Bool {
+  match filter {
+    :all_of(parts) | :any_of(parts) | :none_of(parts) => parts.any(part => lacks_column(part))
+    :exists(_, part) => lacks_column(part)
+    :is_null(operand) => operand is :value(_)
+    :compare(:value(left), _, :value(right)) => left is :text(_) or right is :text(_)
+    :one_of(:value(left), values) => left is :text(_) or values.any(value => value is :text(_))
+    :compare(_, _, _) | :one_of(:field(_), _) => false
+  }
 }
 
 // Reads the columns that the filter needs, and returns the filter with their keys as its names.

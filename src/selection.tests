@@ -84,7 +84,11 @@ test "a mistake is reported even where it wouldn't change the answer" {
     ),
     ("received > '3/1/2026'", "it has text in place of a date (YYYY-MM-DD)"),
     ("code contains 7", "it has a number in place of text"),
-    ("1 = 'a'", "it has text in place of a number"),
+    ("1 = 'a'", no_column),
+    ("'' = ''", no_column),
+    ("'9' > '10'", no_column),
+    ("office.any('city' = 'x')", no_column),
+    ("1 = true", "it has yes, no, true or false in place of a number"),
     ("office.city = 'x'", `the log has no related rows such as "office"`),
     ("^fee = 1", "a column's name can't begin with ^"),
   ] {
@@ -145,7 +149,13 @@ test "just the comparisons with quoted text or null and no column are told to na
 test "text that only looks like a slip is compared as text" {
   expect selected_by("id >= '26-' and id > ''") == "abcd"
   expect selected_by("track contains 'SIM' and track > 'Simple'") == "ac"
-  expect selected_by("code starts_with '' and '' = '' and '9' > '10'") == "abc"
+  expect selected_by("code starts_with ''") == "abc"
+}
+
+test "a comparison needs no column if it has no text, and double quotes beside a column are text" {
+  expect selected_by("true and not false and 1 = 1 and 2 in (1, 2)") == "abcd"
+  expect selected_by(`component = "licensing"`) == "ab"
+  expect selected_by(`"fee" = paid`) == ""
 }
 
 test "a list selects what comparing with each of its values does" (choices: List<u8>) {
