@@ -175,6 +175,15 @@ test "a toll in the wrong year is refused" with scenarios {
   })
 }
 
+test "a holiday may have a no-break space before its name" with scenarios {
+  log = "id,track,received,closed,tolled\na,simple,2026-12-21,2026-12-31,\n"
+  with_example(() => {
+    ran = run_on(log, "All: true\n", "2026-12-24\u{a0}Christmas Eve\n")
+    expect (ran.exit_code, ran.stderr) == (0, "")
+    expect without_padding(ran.stdout).lines()[4] == "Simple 1 7.0 7.00 7 7 7"
+  })
+}
+
 const not_utf8 = "this line has a byte that isn't UTF-8. Save the file as UTF-8"
 
 test "a file that isn't UTF-8 is refused with the line of its bad byte" with scenarios {
