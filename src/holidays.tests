@@ -1,4 +1,4 @@
-import ./helpers { day, year_2026 }
+import ./helpers { day, spaces, year_2026 }
 import ./input { Mistake }
 
 test "names, comments and blank lines are passed over" {
@@ -37,6 +37,29 @@ test "a name may have a year or the holiday's own day, but no other number" {
   expect parse("2026-07-03 4th of July (observed)") fails Mistake {
     line: 1,
     message: "the 4 in the name could mean another day. Give that day a line of its own, or leave the number out",
+  }
+}
+
+// Returns the holidays, or else the mistake.
+fn reading_of(text: Str) -> Text {
+  "{parse(text)}" catch mistake { mistake.message }
+}
+
+test "a line is read the same whatever kinds of space it has" {
+  line = each(
+    "2026-12-24 Christmas Eve",
+    "2026-07-04 4th of July",
+    "2026-12-24 to 28",
+    "2026-12-24 28",
+    "2026-12-24 2026-12-28",
+    "2026-02-30 Leap day",
+  )
+
+  for first in spaces.chars {
+    expect reading_of(line.replace(" ", "{first}")) == reading_of(line)
+    for second in spaces.chars {
+      expect reading_of(line.replace(" ", "{first}{second}")) == reading_of(line)
+    }
   }
 }
 
