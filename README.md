@@ -48,8 +48,8 @@ If there's a column named `id`, a row with the same id and `received` date as an
 mistake, whatever its year. Ids are compared as case-sensitive text, and blank ones never match. The
 same id with another date is a different request.
 
-**The holidays** are one date to a line, with a name after a space if you like. A name can't have a
-number, other than a year or the holiday's own day as in `2026-07-04 July 4th`.
+**The holidays** are one date to a line, with a name after any kind of space if you like. A name can't
+have a number, other than a year or the holiday's own day as in `2026-07-04 July 4th`.
 
 List at least one holiday in each calendar year in which a reported request was open, from its
 `received` date through its closing, or through the year's last day if it's pending. Otherwise the

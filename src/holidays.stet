@@ -1,11 +1,10 @@
 // Reads the list of holidays, where each line is a date, and then a name if it has one, and checks
 // that it has the years that the log needs.
 import time
+import unicode
 import ./calendar { Day, Period, year_of }
 import ./input
 import ./request_log { Row }
-
-const blanks = ascii_set(" \t")
 
 pub fn parse(text: Str) -> List<Day> {
   // No holiday is skipped.
@@ -14,15 +13,14 @@ pub fn parse(text: Str) -> List<Day> {
   }
 
   input.content_lines(text).map(line => {
-    date_end = line.text.find_in(blanks) else line.text.size
-    name = line.text[date_end..]
+    (date, name) = unicode.split_prefix_where(line.text, c => not c.is_space())
 
     // In "2026-12-24 to 2026-12-26", the last days would otherwise be lost as part of a name.
     if has_date(name) {
       fail input.Mistake { line: line.number, message: "each holiday needs a line of its own" }
     }
 
-    day = input.parse_day(line.text[..date_end], "the holiday", line.number)
+    day = input.parse_day(date, "the holiday", line.number)
     if possible_other_day(name, day) is some(number) {
       fail input.Mistake {
         line: line.number,
