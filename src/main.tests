@@ -175,6 +175,64 @@ test "a toll in the wrong year is refused" with scenarios {
   })
 }
 
+test "an unseen character beside a cell doesn't hide its request from a filter" with scenarios {
+  cell = each("\u{feff}licensing", "licensing\u{200b}")
+  log = "component,track,received,closed,tolled\n"
+    + "{cell},simple,2026-03-02,2026-03-31,\nlicensing,simple,2026-03-02,2026-03-03,\n"
+  with_example(() => {
+    ran = run_on(log, "Licensing: component = 'licensing'\n", "")
+    expect without_padding(ran.stdout).lines()[4] == "Simple 2 11.0 11.00 1 21 21"
+  })
+}
+
+test "an unseen character beside an id doesn't let a repeat through" with scenarios {
+  id = each("\u{feff}a", "a\u{200b}")
+  log =
+    "id,track,received,closed,tolled\na,simple,2026-03-02,,\n{id},simple,2026-03-02,2026-03-31,\n"
+  with_example(() => {
+    expect run_on(log, "All: true\n", "")
+      == refused(1, `log.csv:3: request "a" is already on line 2, with the same received date`)
+  })
+}
+
+test "unseen characters are dropped in all three files, but not from inside a cell" with scenarios {
+  log = """
+    component\u{200b},track,received,closed,tolled
+    \u{feff}licensing,simple,2026-03-02,2026-03-31,
+    licensing \u{200b} ,simple,2026-03-02,2026-03-03,
+    \u{2060}licensing,complex\u{200d},\u{200e}2026-12-21,\u{200b},
+    licen\u{200b}sing,expedited,2026-03-02,2026-03-04,
+    """
+  filters = "\u{feff}All: true\n\u{feff}# Old: true\nLicensing\u{200b}: component = 'licensing'\n"
+  expected = """
+    Processing time in business days, 2026-01-01 to 2026-12-31
+
+    == All ==
+    Closed in the year     Count  Median  Average  Lowest  Highest  90th pct
+      Simple                   2    11.0    11.00       1       21        21
+      Complex                  0       -        -       -        -         -
+      Expedited                1     2.0     2.00       2        2         2
+    Pending at year's end  Count  Median  Average  Lowest  Highest  90th pct
+      Simple                   0       -        -       -        -         -
+      Complex                  1     7.0     7.00       7        7         7
+      Expedited                0       -        -       -        -         -
+
+    == Licensing ==
+    Closed in the year     Count  Median  Average  Lowest  Highest  90th pct
+      Simple                   2    11.0    11.00       1       21        21
+      Complex                  0       -        -       -        -         -
+      Expedited                0       -        -       -        -         -
+    Pending at year's end  Count  Median  Average  Lowest  Highest  90th pct
+      Simple                   0       -        -       -        -         -
+      Complex                  1     7.0     7.00       7        7         7
+      Expedited                0       -        -       -        -         -
+    """
+  with_example(() => {
+    expect run_on(log, filters, "\u{feff}2026-01-01\n\u{feff}2026-12-25\n")
+      == CommandResult { stdout: expected + "\n" }
+  })
+}
+
 test "a holiday may have a no-break space before its name" with scenarios {
   log = "id,track,received,closed,tolled\na,simple,2026-12-21,2026-12-31,\n"
   with_example(() => {
