@@ -1,4 +1,4 @@
-import ./helpers { day, spaces, year_2026 }
+import ./helpers { day, spaces, unseen, year_2026 }
 import ./input { Mistake }
 
 test "names, comments and blank lines are passed over" {
@@ -55,9 +55,10 @@ test "a line is read the same whatever kinds of space it has" {
     "2026-02-30 Leap day",
   )
 
-  for first in spaces.chars {
+  kinds = spaces + unseen
+  for first in kinds.chars {
     expect reading_of(line.replace(" ", "{first}")) == reading_of(line)
-    for second in spaces.chars {
+    for second in kinds.chars {
       expect reading_of(line.replace(" ", "{first}{second}")) == reading_of(line)
     }
   }

@@ -3,7 +3,7 @@ import codec
 import csv
 import time
 import server/scenarios { CommandResult, run_command, start_command, write_file }
-import ./helpers { no_column }
+import ./helpers { no_column, spaces, unseen }
 import ./limit_examples { Example }
 import ./model { Case, Law, Near, Office, Year, expected_mistake, expected_report }
 import ./receipt_examples
@@ -231,6 +231,89 @@ test "unseen characters are dropped in all three files, but not from inside a ce
     expect run_on(log, filters, "\u{feff}2026-01-01\n\u{feff}2026-12-25\n")
       == CommandResult { stdout: expected + "\n" }
   })
+}
+
+// Each ~ is a place for any mix of spaces and unseen characters. Each ^ is inside a condition,
+// where the only space is a plain one.
+const marked_log = """
+  ~id~,~component~,~received~,~closed~,~track~,~tolled~,~fee~,~extra~
+  ~a~,~licensing~,~2026-03-02~,~2026-03-31~,~simple~,~2026-03-04~..~2026-03-10~;~;~,~9~,~2~
+  ~b~,"~licensing~",~2026-11-02~,~,~complex~,~2026-12-28~..~,~25~,~
+  ~,~,~2026-12-01~,~,~simple~,~,~,~
+  ~,~it's~,~2026-12-01~,~,~expedited~,~,~9.00~,~
+  """
+const marked_filters = """
+  ~All~:~true~
+  ~# Old: true~
+  ~
+  ~Licensing~:~component^=^'licensing'^ and ^(^fee^<^10^ or ^closed^=^null^)~
+  ~Others~:~`component`^ in ^(^'it\\'s'^,^"x"^)^ or ^received^>=^2026-12-01~
+  """
+const marked_holidays = "~2026-01-01~\n~# Winter~\n~\n~2026-12-24~ ~Christmas Eve~"
+
+// Fills the marks with the paddings in turn, or just removes them if there are none.
+fn padded(marked: Str, paddings: [Text]) -> Text {
+  var text = "", turn = 0
+  for c in marked.chars {
+    if c is not '~' | '^' {
+      text.push_char(c)
+    } else if not paddings.is_empty() {
+      for pad in paddings[turn % paddings.size].chars {
+        text.push_char(if c == '^' and pad.is_space() { ' ' } else { pad })
+      }
+
+      turn += 1
+    }
+  }
+
+  text
+}
+
+// The first run prints a report, and each of the others has a mistake that padding mustn't hide.
+fn expect_no_change_from(paddings: [Text]) {
+  runs: List<(Int, List<Str>)> = [
+    (0, ["", "", ""]),
+    (1, ["\n~a~,,~2026-03-02~,,simple,,,", "", ""]),
+    (1, ["", "\n~All~: false", ""]),
+    (1, ["", "\nSlip: ^track^ = 'Simple'", ""]),
+    (1, ["", "", "\n~2026-12-28~ to ~30~"]),
+  ]
+
+  with_example(() => {
+    for (exit_code, added) in runs {
+      results = [[], copy paddings].map(
+        each => run_on(
+          padded(marked_log + added[0], each),
+          padded(marked_filters + added[1], each),
+          padded(marked_holidays + added[2], each),
+          "--limit 5 --extensions extra",
+        )
+      )
+
+      expect results[0].exit_code == exit_code
+      expect results[1] == results[0]
+    }
+  })
+}
+
+test "no unseen character around a cell, a name or a line changes what's printed" with scenarios {
+  c = each(unseen.char_list())
+  expect_no_change_from(["{c}"])
+  expect_no_change_from(["{c} {c}", "", "\u{a0}{c}{c}\t"])
+}
+
+test "no mix of spaces and unseen characters changes what's printed" (drawn: List<List<(Bool, u8)>>)
+    with scenarios {
+  expect_no_change_from(
+    drawn.map(
+      picks => picks
+        .map(((is_space, choice)) => {
+          pool = if is_space { spaces.char_list() } else { unseen.char_list() }
+          "{pool[Int(choice) % pool.size]}"
+        })
+        .join("")
+    )
+  )
 }
 
 test "a holiday may have a no-break space before its name" with scenarios {

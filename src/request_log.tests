@@ -51,6 +51,12 @@ test "any kind of space is dropped from around a name, a cell or a toll's dates"
   expect log.rows[0].request == plain.rows[0].request
 }
 
+test "no other character is dropped, even if it can't be seen" {
+  c = each("\u{ad}", "\u{180e}", "\u{2010}", "\u{202a}", "\u{2061}", "\u{fe0f}")
+  log = parse("note,{header}{c}a{c},2026-01-05,,simple,")
+  expect log.rows[0].cells[0] == "{c}a{c}"
+}
+
 test "a log may have no requests, but it needs its columns" {
   expect parse(header).rows.is_empty()
   expect mistake_in("") == `1: there's no column named "received"`

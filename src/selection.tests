@@ -1,5 +1,5 @@
 import ./filter_model { Condition, Entry }
-import ./helpers { no_column }
+import ./helpers { no_column, unseen }
 import ./saved_filters
 
 const log_text = """
@@ -47,6 +47,28 @@ test "a no-break space around a cell doesn't hide its request from a filter" {
   )
   expect select(filters.parse("component = 'licensing'"), log) == [0]
   expect select(filters.parse("component = null"), log) == [1]
+}
+
+test "an unseen character stays in the middle of a cell or a name, and in quoted text" {
+  c = each(unseen.char_list())
+  log = request_log.parse(
+    "ab,a{c}b,received,closed,track,tolled\n"
+      + "xy,x{c}y,2026-01-05,,simple,\nx{c}y,x' y,2026-01-05,,simple,\n"
+  )
+
+  cases: List<(Text, List<Size>)> = [
+    ("ab = 'xy'", [0]),
+    ("ab = 'x{c}y'", [1]),
+    ("a{c}b = 'x{c}y'", [0]),
+    ("`a{c}b` = 'x{c}y'", [0]),
+    ("ab in ('xy{c}', \"{c}xy\")", []),
+    ("a{c}b = 'x\\'{c}y'", []),
+  ]
+
+  for (condition, positions) in cases {
+    saved = saved_filters.parse("A{c}B: {condition}")
+    expect (saved[0].name, select(saved[0].condition, log)) == ("A{c}B", positions)
+  }
 }
 
 test "two columns are compared as what they hold" {
@@ -101,7 +123,7 @@ test "a slip's message says what to write, ahead of any complaint about its kind
     == `track is compared with "", which isn't simple, complex or expedited`
   expect selected_by("closed not in (2026-01-09, '')")
     == "closed is compared with '', which no cell equals. For a blank cell, write null"
-  number = each("007", "+.5", "1e3", "\u{a0}10 ")
+  number = each("007", "+.5", "1e3", "\u{a0}10 ", "10\u{200b}")
   expect selected_by("due <= '{number}'")
     == "due would be compared with \"{number}\" as text. To compare numbers, drop the quotes"
 }
