@@ -51,6 +51,8 @@ is tolled on Monday and is closed on Wednesday took 2 days, with or without the 
     `closed`, both are read as dates.
 23. No report is printed if any part of a filter compares quoted text or `null` without naming a
     column.
+24. The unseen characters U+200B to U+200F, U+2060 and U+FEFF, around a cell, a name or a line, never
+    change a report that's printed.
 
 ## Other rules
 - The day of receipt isn't counted and the day of closing is, so a request that's closed on the day
@@ -65,8 +67,11 @@ is tolled on Monday and is closed on Wednesday took 2 days, with or without the 
   later, or that day is still to come.
 - An option that's given twice is refused, so several years' holidays have to go in one file.
 - Without a column named exactly `id`, each row is a request, even if it's the same as another.
-- Spaces of any kind, including no-break spaces, are dropped from around a cell, a name or a line.
-  Names and tracks are case-sensitive.
+- Names and tracks are case-sensitive.
+- An unseen character is refused where a plain space is: outside a cell's quotes, on a line of the log
+  that has nothing else, and at either end of a name in backticks. One by itself may stand for the
+  space before a holiday's name.
+- Between the words of a condition, unseen characters are dropped but a no-break space is refused.
 - Lines end with LF or CR LF. A CR by itself between two lines is a mistake, so that a comment can't
   swallow the holidays or filters after it. The last line needs no ending, so one that was cut short
   is accepted if what's left makes sense.

@@ -33,6 +33,10 @@ a file that can't be read, and 3 if the report couldn't be written.
 All three are UTF-8, and their dates are YYYY-MM-DD. example/ has one of each. A file that isn't
 UTF-8 is a mistake, on the line of its first bad byte.
 
+Spaces of any kind, including no-break spaces, are dropped from around a cell, a name or a line. So
+are the unseen characters U+200B to U+200F, U+2060 and U+FEFF, such as a zero-width space or a byte
+order mark. In the middle of a cell or a name, or in a filter's quoted text, they stay.
+
 **The log** is CSV with a header row. It needs these columns, and may have any others for the filters.
 
 | Column | Holds |
@@ -204,8 +208,9 @@ The proofs stop at these jobs, which are only tested:
   with it on every comparison among a set of columns and values, and on generated filters and logs.
   Another test checks that a row gets the same answer by itself as among others.
 - **Reading the options and each row or line,** such as the limits, which dates, tolls and extension
-  a row holds, and what counts as a mistake. The tests have examples of each, and damage each file.
-  They're also all that shows that good files are accepted.
+  a row holds, and what counts as a mistake. The tests have examples of each, damage each file, and
+  put drawn mixes of spaces and unseen characters around the cells, names and lines. They're also
+  all that shows that good files are accepted.
 - **What a mistake's message says,** including its line and a missing year. For missing holidays,
   repeated requests, stray tolls and bytes that aren't UTF-8, the tests check the whole message on
   generated inputs.

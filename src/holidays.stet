@@ -13,7 +13,7 @@ pub fn parse(text: Str) -> List<Day> {
   }
 
   input.content_lines(text).map(line => {
-    (date, name) = unicode.split_prefix_where(line.text, c => not c.is_space())
+    (date, name) = unicode.split_prefix_where(line.text, c => not input.is_padding(c))
 
     // In "2026-12-24 to 2026-12-26", the last days would otherwise be lost as part of a name.
     if has_date(name) {

@@ -21,9 +21,16 @@ pub fn decode(bytes: [u8]) -> Str {
   }
 }
 
-pub spec fn has_content(line: Str) -> Bool {
-  unicode.trim(line).size > 0 and unicode.trim(line)[0] != '#'
-}
+// These take up no room, but Unicode doesn't class them as spaces. They come from web pages, and
+// from the byte order marks of files that were joined.
+pub fn is_unseen(c: Char) -> Bool { c is '\u{200b}'..='\u{200f}' | '\u{2060}' | '\u{feff}' }
+
+pub fn is_padding(c: Char) -> Bool { c.is_space() or is_unseen(c) }
+
+// Drops the padding from around a cell, a name or a line.
+pub fn trim(text: Str) -> Str { unicode.trim_where(text, is_padding) }
+
+pub spec fn has_content(line: Str) -> Bool { trim(line).size > 0 and trim(line)[0] != '#' }
 
 // Returns the lines, trimmed, apart from blank ones and comments.
 pub fn content_lines(text: Str) -> List<Line> {
@@ -31,7 +38,7 @@ pub fn content_lines(text: Str) -> List<Line> {
 
   var lines = List<Line>()
   for index, line in text.lines() {
-    trimmed = unicode.trim(line)
+    trimmed = trim(line)
 
     // What comes after it looks like a line of its own, but would be lost in a comment or a name.
     if trimmed.has('\r') {

@@ -1,8 +1,7 @@
 // Reads the request log, a CSV file with one row for each request.
 import csv
-import unicode
 import ./calendar { Day, Period, end_of_time }
-import ./input { Mistake, parse_day }
+import ./input { Mistake, parse_day, trim }
 import ./processing { Extension, Request, Track }
 
 const required_columns = ["received", "closed", "track", "tolled"]
@@ -103,7 +102,7 @@ fn read_rows(text: Str, extensions: Str?) -> RequestLog {
   }
 
   var reader = csv.named_reader(text, ',')
-  reader.rename_columns(name => unicode.trim(name))
+  reader.rename_columns(name => trim(name))
   for column in required_columns { check_for_column(reader, column) }
   if extensions is some(column) { check_for_column(reader, column) }
 
@@ -112,7 +111,7 @@ fn read_rows(text: Str, extensions: Str?) -> RequestLog {
     invariant 1 + rows.size + record_count(reader.remaining())
       == record_count(csv.without_bom(text, true))
 
-    cells: List<Text> = reader.row.map(cell => copy unicode.trim(cell))
+    cells: List<Text> = reader.row.map(cell => copy trim(cell))
     rows.push(Row { line: reader.line, cells, request: parse_request(reader, extensions) })
   }
 
@@ -127,7 +126,7 @@ fn check_for_column(reader: csv.Reader, column: Str) {
 }
 
 fn required_cell(reader: csv.Reader, column: Str) -> Str {
-  unicode.trim(reader.get(column) else panic("the header has every required column"))
+  trim(reader.get(column) else panic("the header has every required column"))
 }
 
 fn parse_request(reader: csv.Reader, extensions: Str?) -> Request {
@@ -149,8 +148,8 @@ fn parse_request(reader: csv.Reader, extensions: Str?) -> Request {
 
   var tolled = List<Period>()
   for part in required_cell(reader, "tolled").split(';') {
-    if part.is_blank() { continue }
-    text = unicode.trim(part)
+    text = trim(part)
+    if text.is_empty() { continue }
     period = parse_toll(text, line)
     if period.last < received {
       fail Mistake { line, message: "the tolled period {text} ends before the request is received" }
@@ -186,9 +185,9 @@ fn parse_toll(text: Str, line: Int) -> Period {
     message: "a tolled period is \"{text}\", which isn't FIRST..LAST or FIRST..",
   }
 
-  first = parse_day(unicode.trim(start), "a tolled period's first day", line)
+  first = parse_day(trim(start), "a tolled period's first day", line)
   if end.is_empty() { return Period { first, last: end_of_time } }
-  last = parse_day(unicode.trim(end), "a tolled period's last day", line)
+  last = parse_day(trim(end), "a tolled period's last day", line)
   if last < first {
     fail Mistake { line, message: "the tolled period {text} ends before it starts" }
   }

@@ -2,7 +2,7 @@
 import filters { Filter }
 import scan
 import unicode
-import ./input { Line, Mistake }
+import ./input { Line, Mistake, is_unseen, trim }
 import ./selection { Unusable }
 
 pub data SavedFilter { name: Text, line: Int, condition: Filter }
@@ -41,12 +41,12 @@ pub fn mistake(line: Int, name: Str, message: Str) -> Mistake {
 fn parse_line(line: Line) -> SavedFilter {
   (label, some(source)) = line.text.cut(':')
     else fail Mistake { line: line.number, message: "expected NAME: CONDITION" }
-  name = unicode.trim(label)
+  name = trim(label)
   if name.is_empty() {
     fail Mistake { line: line.number, message: "the filter has no name" }
   }
 
-  condition = parse_condition(unicode.trim(source)) catch Unusable(e) {
+  condition = parse_condition(with_spaces_for_unseen(trim(source))) catch Unusable(e) {
     fail mistake(line.number, name, e.message)
   }
 
@@ -59,6 +59,19 @@ fn parse_condition(source: Str) -> Filter {
     if with_text_for_null(source) is some(filter) { selection.check_for_columns(filter) }
     fail Unusable { message: e.public_message() }
   }
+}
+
+// The parser would take an unseen character beside a word for part of it. A space for each byte
+// keeps the positions in its messages right.
+fn with_spaces_for_unseen(source: Str) -> Text {
+  var spaced = ""
+  for piece in pieces_of(source) {
+    (before, rest) = unicode.split_prefix_where(piece, is_unseen)
+    (middle, after) = unicode.split_suffix_where(rest, is_unseen)
+    spaced.add("{" ".repeat(before.size)}{middle}{" ".repeat(after.size)}")
+  }
+
+  spaced
 }
 
 fn with_text_for_null(source: Str) -> Filter? {

@@ -6,7 +6,7 @@
 import decimal
 import filters { Comparison, Filter, Name, Operand, Value }
 import time
-import unicode
+import ./input { trim }
 import ./processing { Track }
 import ./request_log { RequestLog }
 
@@ -207,7 +207,7 @@ fn check_for_slip(column: Str, comparison: Comparison, value: Value) {
 }
 
 // True if a cell with this text, which would be trimmed, could be read as a number.
-fn is_number(text: Str) -> Bool { read_cell(unicode.trim(text), :number) is some(:decimal(_)) }
+fn is_number(text: Str) -> Bool { read_cell(trim(text), :number) is some(:decimal(_)) }
 
 fn check_kind(value: Value, kind: Kind) {
   if kind_of(value) != kind {
