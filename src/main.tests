@@ -161,6 +161,78 @@ test "a request that's listed twice is refused" with scenarios {
   })
 }
 
+test "a request that's listed twice under the heading ID is refused" with scenarios {
+  log = "ID,track,received,closed,tolled\na,simple,2026-03-02,,\na,simple,2026-03-02,2026-03-31,\n"
+  with_example(() => {
+    expect run_on(log, "All: true\n", "")
+      == refused(1, `log.csv:3: request "a" is already on line 2, with the same received date`)
+  })
+}
+
+test "a column headed Id names the longest overdue, and filters spell it that way" with scenarios {
+  example = Example {
+    log: case_header.replace("id,", "Id,") + case_rows,
+    filters: "Everything: 1 = 1\nNot appeals: `Case Type` != \"appeal\" and Id != 'b'\n",
+    holidays: "",
+    options: "--year 2026 --limit 20",
+    report: """
+      Processing time in business days, 2026-01-01 to 2026-12-31
+
+      == Everything ==
+      Closed in the year     Count  Median  Average  Lowest  Highest  90th pct
+        Simple                   2    11.0    11.00       1       21        21
+        Complex                  0       -        -       -        -         -
+        Expedited                0       -        -       -        -         -
+      Pending at year's end  Count  Median  Average  Lowest  Highest  90th pct
+        Simple                   0       -        -       -        -         -
+        Complex                  1    43.0    43.00      43       43        43
+        Expedited                0       -        -       -        -         -
+
+      Timeliness    Limit  Closed on time  Closed late  % on time
+        Simple         20               1            1       50.0
+        Complex        20               0            0          -
+        Expedited      20               0            0          -
+        All tracks      -               1            1       50.0
+
+      Backlog       At start  Fell overdue  Closed late  At end
+        Simple             0             1            1       0
+        Complex            0             1            0       1
+        Expedited          0             0            0       0
+        All tracks         0             2            1       1
+
+      Longest overdue    Track    Received  Overdue since  Days over
+        c              Complex  2026-11-02     2026-12-01         23
+
+      == Not appeals ==
+      Closed in the year     Count  Median  Average  Lowest  Highest  90th pct
+        Simple                   0       -        -       -        -         -
+        Complex                  0       -        -       -        -         -
+        Expedited                0       -        -       -        -         -
+      Pending at year's end  Count  Median  Average  Lowest  Highest  90th pct
+        Simple                   0       -        -       -        -         -
+        Complex                  1    43.0    43.00      43       43        43
+        Expedited                0       -        -       -        -         -
+
+      Timeliness    Limit  Closed on time  Closed late  % on time
+        Simple         20               0            0          -
+        Complex        20               0            0          -
+        Expedited      20               0            0          -
+        All tracks      -               0            0          -
+
+      Backlog       At start  Fell overdue  Closed late  At end
+        Simple             0             0            0       0
+        Complex            0             1            0       1
+        Expedited          0             0            0       0
+        All tracks         0             1            0       1
+
+      Longest overdue    Track    Received  Overdue since  Days over
+        c              Complex  2026-11-02     2026-12-01         23
+      """,
+  }
+
+  expect_report_of(example)
+}
+
 test "a toll in the wrong year is refused" with scenarios {
   (toll, problem) = each(
     ("2025-01-12..2025-01-16", "ends before the request is received"),
