@@ -11,6 +11,17 @@ pub data Row { line: Int, cells: List<Text>, request: Request }
 
 pub data RequestLog { columns: List<Text>, rows: List<Row> }
 
+// The ids are in the column named id, or else in the first that's named ID, Id or iD.
+spec fn holds_ids(columns: [Text], at: Int) -> Bool {
+  0 <= at < columns.size
+    and if columns.has("id") {
+      columns[at] == "id" and every earlier in 0..at { columns[earlier] != "id" }
+    } else {
+      columns[at] is "ID" | "Id" | "iD"
+        and every earlier in 0..at { columns[earlier] is not "ID" | "Id" | "iD" }
+    }
+}
+
 // Returns the row's id, unless that's blank or the log has no such column.
 pub fn RequestLog.id_of(self, row: Row) -> Text? {
   id = row.cells[try @columns.find("id")]
@@ -33,9 +44,12 @@ spec fn is_same_request(a: Row, b: Row, id_column: Int) -> Bool {
 }
 
 spec fn RequestLog.lists_each_once(self) -> Bool {
-  id_column = @columns.find("id") else return true
-  every later in 0..@rows.size {
-    every earlier in 0..later { not is_same_request(@rows[earlier], @rows[later], id_column) }
+  every column in 0..@columns.size {
+    if holds_ids(@columns, column) {
+      every later in 0..@rows.size {
+        every earlier in 0..later { not is_same_request(@rows[earlier], @rows[later], column) }
+      }
+    }
   }
 }
 

@@ -141,6 +141,37 @@ test "a log is refused at the first row that repeats an id and its date" (
   rows: List<(Id, Receipt)>,
 ) {
   body = rows.map(((id, receipt)) => "{receipt.date},,simple,,{id.cell}\n").join("")
-  expect mistake_in("received,closed,track,tolled, id\n" + body) == first_repeat(rows)
-  expect mistake_in("received,closed,track,tolled,ID\n" + body) == "no mistake"
+  for heading in [" id", "ID", "Id", "iD\u{200b}"] {
+    expect mistake_in("received,closed,track,tolled,{heading}\n" + body) == first_repeat(rows)
+  }
+
+  expect mistake_in("received,closed,track,tolled,Request ID\n" + body) == "no mistake"
+}
+
+// Of the columns that have a rank, the first with the lowest one holds the ids.
+table Heading | text: Str    | rank: Int? {
+  exact       | "id"         | 1
+  capitals    | "ID"         | 2
+  title       | "Id"         | 2
+  inverted    | "iD"         | 2
+  longer      | "Request ID" | none
+  plural      | "ids"        | none
+  turkish     | "İD"         | none
+}
+
+test "one column holds the ids, for repeats and for naming a request" (drawn: List<Heading>) {
+  var headings = List<Heading>()
+  for heading in drawn { headings.push_unique(heading) }
+  chosen = headings.filter(it => it.rank is not none).min_by(it => it.rank else 0)
+  first = headings.map(it => "{it.name},").join("") + "2026-01-05,,simple,\n"
+  start = headings.map(it => "{it.text},").join("") + header + first
+  log = parse(start)
+  expect log.id_of(log.rows[0]) == chosen.map(it => "{it.name}")
+
+  // The second row has the same cell as the first in just one of those columns.
+  for shared in headings {
+    second = headings.map(it => if it == shared { "{it.name}," } else { "other," }).join("")
+    is_refused = mistake_in(start + second + "2026-01-05,,simple,") != "no mistake"
+    expect is_refused == (chosen == shared)
+  }
 }
