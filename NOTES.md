@@ -22,7 +22,8 @@ is tolled on Monday and is closed on Wednesday took 2 days, with or without the 
 8. No report is printed if any part of a filter tests `track` for equality with text that isn't a
    track, tests another column for equality with `''`, or orders a column against a quoted number.
 9. No report is printed if two rows, of any year, have the same id and the same `received` date,
-   unless the id is blank.
+   unless the id is blank. The ids are in the column named `id`, or else in the first that's named
+   `ID`, `Id` or `iD`.
 10. No report is printed if a toll, in any row, ends before the `received` date or starts after the
     day of closing.
 11. The report never depends on today's date.
@@ -66,7 +67,7 @@ is tolled on Monday and is closed on Wednesday took 2 days, with or without the 
 - A pending request is counted through the year's last day, even if the log shows that it was closed
   later, or that day is still to come.
 - An option that's given twice is refused, so several years' holidays have to go in one file.
-- Without a column named exactly `id`, each row is a request, even if it's the same as another.
+- Without a column of ids, each row is a request, even if it's the same as another.
 - Names and tracks are case-sensitive.
 - An unseen character is refused where a plain space is: outside a cell's quotes, on a line of the log
   that has nothing else, and at either end of a name in backticks. One by itself may stand for the

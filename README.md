@@ -48,9 +48,12 @@ order mark. In the middle of a cell or a name, or in a filter's quoted text, the
 
 A tolled period that ends before the `received` date, or starts after the day of closing, is a mistake.
 
-If there's a column named `id`, a row with the same id and `received` date as an earlier one is a
-mistake, whatever its year. Ids are compared as case-sensitive text, and blank ones never match. The
-same id with another date is a different request.
+The ids are in the column named `id`, or if there's none, in the first that's named `ID`, `Id` or `iD`.
+**No other name counts, not even `Request ID`.** A filter spells the name as the header does.
+
+A row with the same id and `received` date as an earlier one is a mistake, whatever its year. Ids are
+compared as case-sensitive text, and blank ones never match. The same id with another date is a
+different request.
 
 **The holidays** are one date to a line, with a name after any kind of space if you like. A name can't
 have a number, other than a year or the holiday's own day as in `2026-07-04 July 4th`.

@@ -22,9 +22,17 @@ spec fn holds_ids(columns: [Text], at: Int) -> Bool {
     }
 }
 
+fn find_ids(columns: [Text]) -> Size? {
+  claim every at: Int {
+    holds_ids(columns, at) == (result is some(found) and found == at)
+  }
+
+  columns.find("id") else columns.find_where(name => name is "ID" | "Id" | "iD")
+}
+
 // Returns the row's id, unless that's blank or the log has no such column.
 pub fn RequestLog.id_of(self, row: Row) -> Text? {
-  id = row.cells[try @columns.find("id")]
+  id = row.cells[try find_ids(@columns)]
   if id.is_empty() { none } else { id }
 }
 
@@ -80,7 +88,7 @@ pub fn parse(text: Str, extensions: Str? = none) -> RequestLog {
 fn check_for_repeats(log: RequestLog) {
   claim succeeds == log.lists_each_once()
 
-  id_column = log.columns.find("id") else return
+  id_column = find_ids(log.columns) else return
   var seen = Map<(Str, Day), Size>()
   seen.reserve(log.rows.size)
   for at, row in log.rows {
