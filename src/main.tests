@@ -150,6 +150,15 @@ test "a column's name in double quotes is refused, even if the log has no rows" 
   })
 }
 
+test "a quoted year beside received is told to be a whole date" with scenarios {
+  with_example(() => {
+    expect run_on(case_header + case_rows, "This year: received >= '2026'\n", "") == refused(
+      1,
+      `filters.txt:1: filter "This year": received is compared with "2026". Write a whole date, as YYYY-MM-DD with no quotes`,
+    )
+  })
+}
+
 test "a request that's listed twice is refused" with scenarios {
   log = fee_header
     + "25-104,complex,2025-12-15,,,\n"
