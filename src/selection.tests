@@ -128,6 +128,34 @@ test "a slip's message says what to write, ahead of any complaint about its kind
     == "due would be compared with \"{number}\" as text. To compare numbers, drop the quotes"
 }
 
+// Returns what a message says to write in place of the quoted text.
+fn advised_by(message: Str, text: Str) -> Text {
+  if message.contains("drop the quotes") { return copy text }
+  if message.contains("write null") { return "null" }
+  if message.contains("YYYY-MM-DD") { return "2026-01-01" }
+  panic("the message has no advice")
+}
+
+// The log has no rows, so no cell can be what's wrong.
+test "a filter is accepted once its message's advice is followed" {
+  log = request_log.parse(filter_model.log_text([]))
+  column = each(filter_model.Column.all).name
+  var slips = List<(Text, Text)>()
+  for operator in ["<", "<=", ">", ">="] {
+    for number in ["2026", "20260101", "-1.5", " 7"] {
+      slips.push(("{column} {operator} ?", number))
+      slips.push(("? {operator} {column}", number))
+    }
+  }
+
+  if column != "track" { slips.extend([("{column} = ?", ""), ("{column} != ?", "")]) }
+  for (form, text) in slips {
+    message = refusal_of(form.replace("?", "'{text}'"), log) else panic("it's a slip")
+    mended = form.replace("?", advised_by(message, text))
+    expect (mended, refusal_of(mended, log)) == (mended, none)
+  }
+}
+
 // Returns the message, whether it comes from reading the filter or from applying it.
 fn refusal_of(condition: Str, log: RequestLog) -> Text? {
   saved = saved_filters.parse("A: {condition}") catch e {
