@@ -92,6 +92,7 @@ rows.
 | `track` by `=`, `!=` or `in`, with text that isn't a track | `track = 'Simple'` | `track = 'simple'` |
 | another column by `=`, `!=` or `in`, with `''` | `tolled != ''` | `tolled != null` |
 | a column by `<`, `<=`, `>` or `>=`, with a number in quotes | `fee > '10'` | `fee > 10` |
+| the same, for `received` or `closed` | `received >= '2026'` | `received >= 2026-01-01` |
 | quoted text or `null`, with no column | `"Case Type" = 'appeal'` | `` `Case Type` = 'appeal' `` |
 
 ## How days are counted
@@ -207,7 +208,7 @@ tested. Nothing proves that the command never crashes or runs out of memory.
 The proofs stop at these jobs, which are only tested:
 - **What a condition means.** It's proved that a request is selected just when the condition is
   judged true of it, but not that the judging is right, or which conditions are refused, including
-  the four kinds that can't mean what they say. A separate model of the rules in NOTES.md is compared
+  those that can't mean what they say. A separate model of the rules in NOTES.md is compared
   with it on every comparison among a set of columns and values, and on generated filters and logs.
   Another test checks that a row gets the same answer by itself as among others.
 - **Reading the options and each row or line,** such as the limits, which dates, tolls and extension

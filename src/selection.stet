@@ -108,7 +108,8 @@ fn bind(filter: Filter, log: RequestLog, edit columns: Columns) -> Filter {
     :any_of(parts) => :any_of(parts.map(part => bind(part, log, edit columns)))
     :none_of(parts) => :none_of(parts.map(part => bind(part, log, edit columns)))
     :is_null(operand) => :is_null(bind_operand(operand, :text, log, edit columns))
-    :compare(:field(a), :equal, :field(b)) if not is_date_column(a) and not is_date_column(b) => {
+    :compare(:field(a), :equal, :field(b))
+        if not is_date_column(a.text) and not is_date_column(b.text) => {
       (left, right) = (find_column(a, log), find_column(b, log))
       key = "equal {left} {right}"
       if not columns.has(key) {
@@ -198,8 +199,11 @@ fn check_for_slip(column: Str, comparison: Comparison, value: Value) {
       "track is compared with \"{text}\", which isn't simple, complex or expedited"
     :equal if text.is_empty() =>
       "{column} is compared with '', which no cell equals. For a blank cell, write null"
-    :less | :at_most | :greater | :at_least if is_number(text) =>
+    :less | :at_most | :greater | :at_least if is_number(text) => if is_date_column(column) {
+      "{column} is compared with \"{text}\". Write a whole date, as YYYY-MM-DD with no quotes"
+    } else {
       "{column} would be compared with \"{text}\" as text. To compare numbers, drop the quotes"
+    }
     else => return
   }
 
@@ -228,8 +232,8 @@ fn kind_to_compare(left: Operand, comparison: Comparison, right: Operand, log: R
   if comparison is :contains | :starts_with | :like { return :text }
 
   // As text, `received > '3/1/2026'` would have an answer, but the wrong one.
-  if left is :field(name) and is_date_column(name) { return :date }
-  if right is :field(name) and is_date_column(name) { return :date }
+  if left is :field(name) and is_date_column(name.text) { return :date }
+  if right is :field(name) and is_date_column(name.text) { return :date }
 
   match (left, right) {
     (:value(value), _) | (_, :value(value)) => kind_of(value)
@@ -237,7 +241,7 @@ fn kind_to_compare(left: Operand, comparison: Comparison, right: Operand, log: R
   }
 }
 
-fn is_date_column(name: Name) -> Bool { name.text is "received" | "closed" }
+fn is_date_column(column: Str) -> Bool { column is "received" | "closed" }
 
 // Where two columns are put in order, only their cells can say what they hold.
 fn kind_to_order(a: Size, b: Size, log: RequestLog) -> Kind {
