@@ -1,12 +1,5 @@
 # Notes
 
-## Open question
-**Should `--next-business-day` take a day off when the new day of receipt wasn't being counted?** The
-ticket says that this day isn't counted, "so take one off". But it may be tolled, or come after the
-closing or the year's end. Taking one off would then drop a day that rule 1 counts, or give -1 days
-against rule 2. So those rules are kept, and nothing is taken off. A request that arrives on Saturday,
-is tolled on Monday and is closed on Wednesday took 2 days, with or without the option.
-
 ## Rules that must always hold
 1. A request's processing days are the business days from its receipt to its closing. No weekend,
    listed holiday or tolled day is counted, and every other day is.
@@ -43,7 +36,8 @@ is tolled on Monday and is closed on Wednesday took 2 days, with or without the 
     any year is neither blank nor plain digits from 0 to 9999.
 20. The day of receipt is the `received` date. With `--next-business-day`, if that's a weekend or a
     listed holiday, it's the first later day that's neither. So the option changes nothing for a
-    request that arrived on a business day, and takes at most one day off any other.
+    request that arrived on a business day, and takes one day off any other. But nothing is taken off
+    if the new day of receipt is tolled, or comes after the closing or the year's end.
 21. Only the count of processing days goes by a moved day of receipt, and it does in every table. The
     filters, a request's years, every mistake, and the dates received and ties in `Longest overdue`
     go by `received` as it's written.
