@@ -350,6 +350,16 @@ fn padded(marked: Str, paddings: [Text]) -> Text {
   text
 }
 
+// `added` goes on the end of the log, the filters and the holidays.
+fn run_padded(added: [Str], paddings: [Text]) -> CommandResult {
+  run_on(
+    padded(marked_log + added[0], paddings),
+    padded(marked_filters + added[1], paddings),
+    padded(marked_holidays + added[2], paddings),
+    "--limit 5 --extensions extra",
+  )
+}
+
 // The first run prints a report, and each of the others has a mistake that padding mustn't hide.
 fn expect_no_change_from(paddings: [Text]) {
   runs: List<(Int, List<Str>)> = [
@@ -362,17 +372,9 @@ fn expect_no_change_from(paddings: [Text]) {
 
   with_example(() => {
     for (exit_code, added) in runs {
-      results = [[], copy paddings].map(
-        each => run_on(
-          padded(marked_log + added[0], each),
-          padded(marked_filters + added[1], each),
-          padded(marked_holidays + added[2], each),
-          "--limit 5 --extensions extra",
-        )
-      )
-
-      expect results[0].exit_code == exit_code
-      expect results[1] == results[0]
+      plain = run_padded(added, [])
+      expect plain.exit_code == exit_code
+      expect run_padded(added, paddings) == plain
     }
   })
 }
@@ -383,18 +385,16 @@ test "no unseen character around a cell, a name or a line changes what's printed
   expect_no_change_from(["{c} {c}", "", "\u{a0}{c}{c}\t"])
 }
 
-test "no mix of spaces and unseen characters changes what's printed" (drawn: List<List<(Bool, u8)>>)
+type Pad { is_space: Bool, choice: u8 }
+
+fn Pad.text(self) -> Text {
+  pool = if @is_space { spaces.char_list() } else { unseen.char_list() }
+  "{pool[Int(@choice) % pool.size]}"
+}
+
+test "no mix of spaces and unseen characters changes what's printed" (drawn: List<List<Pad>>)
     with scenarios {
-  expect_no_change_from(
-    drawn.map(
-      picks => picks
-        .map(((is_space, choice)) => {
-          pool = if is_space { spaces.char_list() } else { unseen.char_list() }
-          "{pool[Int(choice) % pool.size]}"
-        })
-        .join("")
-    )
-  )
+  expect_no_change_from(drawn.map(pads => pads.map(pad => pad.text()).join("")))
 }
 
 test "a holiday may have a no-break space before its name" with scenarios {
