@@ -197,9 +197,11 @@ tested. Nothing proves that the command never crashes or runs out of memory.
 
 **Files and mistakes**
 - A file that's accepted gives as many requests, holidays or filters as it has rows or lines, not
-  counting the header, blank lines and comments.
+  counting the header, blank lines and comments. Dropping spaces and unseen characters, to tell which
+  those are, is only tested.
 - No two of the requests have the same id and `received` date, apart from blank ids, and none has a
-  toll that's wholly outside its dates. That no id or toll is lost in reading a row is only tested.
+  toll that's wholly outside its dates. The ids are those under `id`, or else under the first of `ID`,
+  `Id` and `iD`. That no name, id or toll is lost or changed in reading the log is only tested.
 - If any holidays are listed, a report is printed only if there's one in each calendar year in which a
   reported request was open, up to the report's last day.
 - The command prints the report on the three files and the options that it's given, and never reads
