@@ -63,9 +63,9 @@
 - An option that's given twice is refused, so several years' holidays have to go in one file.
 - Without a column of ids, each row is a request, even if it's the same as another.
 - Names and tracks are case-sensitive.
-- An unseen character is refused where a plain space is: outside a cell's quotes, on a line of the log
-  that has nothing else, and at either end of a name in backticks. One by itself may stand for the
-  space before a holiday's name.
+- Apart from a byte order mark that starts the file, an unseen character is refused where a plain
+  space is: outside a cell's quotes, on a line of the log that has nothing else, and at either end of
+  a name in backticks. One by itself may stand for the space before a holiday's name.
 - Between the words of a condition, unseen characters are dropped but a no-break space is refused.
 - Lines end with LF or CR LF. A CR by itself between two lines is a mistake, so that a comment can't
   swallow the holidays or filters after it. The last line needs no ending, so one that was cut short
