@@ -8,22 +8,34 @@ import ./limit_examples { Example }
 import ./model { Case, Law, Near, Office, Year, expected_mistake, expected_report }
 import ./receipt_examples
 
+// The command's three input files.
+data Files { log: [u8], filters: [u8] = "All: true", holidays: [u8] = "" }
+
 const example_log: [u8] = embed "../example/requests.csv"
 const example_filters: [u8] = embed "../example/filters.txt"
 const example_holidays: [u8] = embed "../example/holidays.txt"
 const example_report: [u8] = embed "../example/report.txt"
 
-const files = "log.csv --filters filters.txt --holidays holidays.txt"
-const arguments = "{files} --year 2026"
+fn example_files() -> Files {
+  Files { log: example_log, filters: example_filters, holidays: example_holidays }
+}
 
-// Runs a test's commands on a machine that has the example's files.
-fn with_example(scene: fn()) {
+const file_arguments = "log.csv --filters filters.txt --holidays holidays.txt"
+
+// Plays the scene on a new machine that has the files.
+fn with_files(files: Files, scene: fn()) {
   scenarios.run(main, autostart: false, () => {
-    write_file("log.csv", example_log)
-    write_file("filters.txt", example_filters)
-    write_file("holidays.txt", example_holidays)
+    write_file("log.csv", files.log)
+    write_file("filters.txt", files.filters)
+    write_file("holidays.txt", files.holidays)
     scene()
   })
+}
+
+fn run_on(files: Files, options: Str = "--year 2026") -> CommandResult {
+  var ran: CommandResult? = none
+  with_files(files, () => { ran = run_command("{file_arguments} {options}") })
+  ran else panic("the scene was played")
 }
 
 fn refused(exit_code: Int, message: Str) -> CommandResult {
@@ -31,29 +43,22 @@ fn refused(exit_code: Int, message: Str) -> CommandResult {
 }
 
 test "the example's report" with scenarios {
-  with_example(() => {
-    expect run_command(arguments) == CommandResult { stdout: example_report.utf8_lossy() }
-  })
+  expect run_on(example_files()) == CommandResult { stdout: example_report.utf8_lossy() }
 }
 
 test "a fiscal year has its own requests" with scenarios {
-  with_example(() => {
-    expect run_command("{arguments} --last-month 2").stdout.lines()[..2] == [
-      "Processing time in business days, 2025-03-01 to 2026-02-28",
-      "Left out: 4 requests closed before the year or received after it",
-    ]
-  })
+  expect run_on(example_files(), "--year 2026 --last-month 2").stdout.lines()[..2] == [
+    "Processing time in business days, 2025-03-01 to 2026-02-28",
+    "Left out: 4 requests closed before the year or received after it",
+  ]
 }
 
 test "a mistake is reported with its file and line, and nothing is printed" with scenarios {
-  with_example(() => {
-    write_file("log.csv", "received,closed,track,tolled\n2026-01-05,2026-01-02,simple,\n")
-    expect run_command(arguments)
-      == refused(1, "log.csv:2: the request is closed before it's received")
-    write_file("holidays.txt", "\n\nEaster")
-    expect run_command(arguments)
-      == refused(1, `holidays.txt:3: the holiday is "Easter", which isn't a date (YYYY-MM-DD)`)
-  })
+  log = "received,closed,track,tolled\n2026-01-05,2026-01-02,simple,\n"
+  expect run_on(Files { ..example_files(), log })
+    == refused(1, "log.csv:2: the request is closed before it's received")
+  expect run_on(Files { ..example_files(), log, holidays: "\n\nEaster" })
+    == refused(1, `holidays.txt:3: the holiday is "Easter", which isn't a date (YYYY-MM-DD)`)
 }
 
 test "a bad row stops the report wherever it is, even if it's another year's" with scenarios {
@@ -68,42 +73,27 @@ test "a bad row stops the report wherever it is, even if it's another year's" wi
   )
 
   lines: List<Text> = example_log.utf8_lossy().lines().map(line => copy line)
-  with_example(() => {
-    for at in 1..=lines.size {
-      write_file("log.csv", (lines[..at] + [copy row] + lines[at..]).join("\n"))
-      expect run_command(arguments) == refused(1, "log.csv:{at + 1}: {message}")
-    }
-  })
+  for at in 1..=lines.size {
+    log = (lines[..at] + [copy row] + lines[at..]).join("\n")
+    expect run_on(Files { ..example_files(), log }) == refused(1, "log.csv:{at + 1}: {message}")
+  }
 }
 
 test "a filter that doesn't suit the log stops the whole report" with scenarios {
-  with_example(() => {
-    write_file("filters.txt", "All: true\nLegal: office = 'legal'")
-    expect run_command(arguments)
-      == refused(1, `filters.txt:2: filter "Legal": the log has no column named "office"`)
-  })
+  filters = "All: true\nLegal: office = 'legal'"
+  expect run_on(Files { ..example_files(), filters })
+    == refused(1, `filters.txt:2: filter "Legal": the log has no column named "office"`)
 }
 
 // These begin a log, and hold a holiday, for the tests of slips that would change the figures.
 const fee_header = "id,track,received,closed,tolled,fee\n"
 const new_year = "2026-01-01 New Year's Day\n"
 
-fn run_on(log: [u8], filters: [u8], holidays: [u8], options: Str = "") -> CommandResult {
-  write_file("log.csv", log)
-  write_file("filters.txt", filters)
-  write_file("holidays.txt", holidays)
-  run_command("{arguments} {options}")
-}
-
 test "a year in which a request was open needs a holiday, whatever is selected" with scenarios {
   log = fee_header
     + "26-001,simple,2026-01-05,2026-01-09,,9\n25-104,complex,2025-12-15,2026-01-09,,\n"
-  with_example(() => {
-    expect run_on(log, "Simple: track = 'simple'\n", new_year) == refused(
-      1,
-      "log.csv:3: the request was open in 2025, but no holiday is listed in that year",
-    )
-  })
+  expect run_on(Files { log, filters: "Simple: track = 'simple'\n", holidays: new_year })
+    == refused(1, "log.csv:3: the request was open in 2025, but no holiday is listed in that year")
 }
 
 const not_a_track = `track is compared with "Simple", which isn't simple, complex or expedited`
@@ -122,10 +112,11 @@ test "a filter that can't mean what it says is refused, even if the log has no r
     ("'10' < fee", `fee would be compared with "10" as text. To compare numbers, drop the quotes`),
   )
 
-  with_example(() => {
-    expect run_on(fee_header + rows, "All: true\nSlip: {condition}\n", new_year)
-      == refused(1, `filters.txt:2: filter "Slip": ` + message)
-  })
+  expect run_on(Files {
+    log: fee_header + rows,
+    filters: "All: true\nSlip: {condition}\n",
+    holidays: new_year,
+  }) == refused(1, `filters.txt:2: filter "Slip": ` + message)
 }
 
 const case_header = "id,track,received,closed,tolled,Case Type\n"
@@ -144,19 +135,16 @@ test "a column's name in double quotes is refused, even if the log has no rows" 
     "1 = null",
   )
 
-  with_example(() => {
-    expect run_on(log, "All: true\nSlip: {condition}\n", "")
-      == refused(1, `filters.txt:2: filter "Slip": ` + no_column)
-  })
+  expect run_on(Files { log, filters: "All: true\nSlip: {condition}\n" })
+    == refused(1, `filters.txt:2: filter "Slip": ` + no_column)
 }
 
 test "a quoted year beside received is told to be a whole date" with scenarios {
-  with_example(() => {
-    expect run_on(case_header + case_rows, "This year: received >= '2026'\n", "") == refused(
+  expect run_on(Files { log: case_header + case_rows, filters: "This year: received >= '2026'\n" })
+    == refused(
       1,
       `filters.txt:1: filter "This year": received is compared with "2026". Write a whole date, as YYYY-MM-DD with no quotes`,
     )
-  })
 }
 
 test "a request that's listed twice is refused" with scenarios {
@@ -164,18 +152,14 @@ test "a request that's listed twice is refused" with scenarios {
     + "25-104,complex,2025-12-15,,,\n"
     + "26-001,simple,2026-01-05,2026-01-09,,9\n"
     + "25-104,complex,2025-12-15,2026-01-09,,\n"
-  with_example(() => {
-    expect run_on(log, "All: true\n", "2025-12-25\n" + new_year)
-      == refused(1, `log.csv:4: request "25-104" is already on line 2, with the same received date`)
-  })
+  expect run_on(Files { log, holidays: "2025-12-25\n" + new_year })
+    == refused(1, `log.csv:4: request "25-104" is already on line 2, with the same received date`)
 }
 
 test "a request that's listed twice under the heading ID is refused" with scenarios {
   log = "ID,track,received,closed,tolled\na,simple,2026-03-02,,\na,simple,2026-03-02,2026-03-31,\n"
-  with_example(() => {
-    expect run_on(log, "All: true\n", "")
-      == refused(1, `log.csv:3: request "a" is already on line 2, with the same received date`)
-  })
+  expect run_on(Files { log })
+    == refused(1, `log.csv:3: request "a" is already on line 2, with the same received date`)
 }
 
 test "a column headed Id names the longest overdue, and filters spell it that way" with scenarios {
@@ -250,30 +234,24 @@ test "a toll in the wrong year is refused" with scenarios {
   )
 
   log = fee_header + "26-002,simple,2026-01-05,2026-01-30,{toll},\n"
-  with_example(() => {
-    expect run_on(log, "All: true\n", new_year)
-      == refused(1, "log.csv:2: the tolled period {toll} {problem}")
-  })
+  expect run_on(Files { log, holidays: new_year })
+    == refused(1, "log.csv:2: the tolled period {toll} {problem}")
 }
 
 test "an unseen character beside a cell doesn't hide its request from a filter" with scenarios {
   cell = each("\u{feff}licensing", "licensing\u{200b}")
   log = "component,track,received,closed,tolled\n"
     + "{cell},simple,2026-03-02,2026-03-31,\nlicensing,simple,2026-03-02,2026-03-03,\n"
-  with_example(() => {
-    ran = run_on(log, "Licensing: component = 'licensing'\n", "")
-    expect without_padding(ran.stdout).lines()[4] == "Simple 2 11.0 11.00 1 21 21"
-  })
+  ran = run_on(Files { log, filters: "Licensing: component = 'licensing'\n" })
+  expect single_spaced(ran.stdout).lines()[4] == "Simple 2 11.0 11.00 1 21 21"
 }
 
 test "an unseen character beside an id doesn't let a repeat through" with scenarios {
   id = each("\u{feff}a", "a\u{200b}")
   log =
     "id,track,received,closed,tolled\na,simple,2026-03-02,,\n{id},simple,2026-03-02,2026-03-31,\n"
-  with_example(() => {
-    expect run_on(log, "All: true\n", "")
-      == refused(1, `log.csv:3: request "a" is already on line 2, with the same received date`)
-  })
+  expect run_on(Files { log })
+    == refused(1, `log.csv:3: request "a" is already on line 2, with the same received date`)
 }
 
 test "unseen characters are dropped in all three files, but not from inside a cell" with scenarios {
@@ -308,10 +286,8 @@ test "unseen characters are dropped in all three files, but not from inside a ce
       Complex                  1     7.0     7.00       7        7         7
       Expedited                0       -        -       -        -         -
     """
-  with_example(() => {
-    expect run_on(log, filters, "\u{feff}2026-01-01\n\u{feff}2026-12-25\n")
-      == CommandResult { stdout: expected + "\n" }
-  })
+  expect run_on(Files { log, filters, holidays: "\u{feff}2026-01-01\n\u{feff}2026-12-25\n" })
+    == CommandResult { stdout: expected + "\n" }
 }
 
 // Each ~ is a place for any mix of spaces and unseen characters. Each ^ is inside a condition,
@@ -352,12 +328,10 @@ fn padded(marked: Str, paddings: [Text]) -> Text {
 
 // `added` goes on the end of the log, the filters and the holidays.
 fn run_padded(added: [Str], paddings: [Text]) -> CommandResult {
-  run_on(
-    padded(marked_log + added[0], paddings),
-    padded(marked_filters + added[1], paddings),
-    padded(marked_holidays + added[2], paddings),
-    "--limit 5 --extensions extra",
-  )
+  log = padded(marked_log + added[0], paddings)
+  filters = padded(marked_filters + added[1], paddings)
+  holidays = padded(marked_holidays + added[2], paddings)
+  run_on(Files { log, filters, holidays }, "--year 2026 --limit 5 --extensions extra")
 }
 
 // The first run prints a report, and each of the others has a mistake that padding mustn't hide.
@@ -370,13 +344,11 @@ fn expect_no_change_from(paddings: [Text]) {
     (1, ["", "", "\n~2026-12-28~ to ~30~"]),
   ]
 
-  with_example(() => {
-    for (exit_code, added) in runs {
-      plain = run_padded(added, [])
-      expect plain.exit_code == exit_code
-      expect run_padded(added, paddings) == plain
-    }
-  })
+  for (exit_code, added) in runs {
+    plain = run_padded(added, [])
+    expect plain.exit_code == exit_code
+    expect run_padded(added, paddings) == plain
+  }
 }
 
 test "no unseen character around a cell, a name or a line changes what's printed" with scenarios {
@@ -399,11 +371,9 @@ test "no mix of spaces and unseen characters changes what's printed" (drawn: Lis
 
 test "a holiday may have a no-break space before its name" with scenarios {
   log = "id,track,received,closed,tolled\na,simple,2026-12-21,2026-12-31,\n"
-  with_example(() => {
-    ran = run_on(log, "All: true\n", "2026-12-24\u{a0}Christmas Eve\n")
-    expect (ran.exit_code, ran.stderr) == (0, "")
-    expect without_padding(ran.stdout).lines()[4] == "Simple 1 7.0 7.00 7 7 7"
-  })
+  ran = run_on(Files { log, holidays: "2026-12-24\u{a0}Christmas Eve\n" })
+  expect (ran.exit_code, ran.stderr) == (0, "")
+  expect single_spaced(ran.stdout).lines()[4] == "Simple 1 7.0 7.00 7 7 7"
 }
 
 const not_utf8 = "this line has a byte that isn't UTF-8. Save the file as UTF-8"
@@ -416,9 +386,7 @@ test "a file that isn't UTF-8 is refused with the line of its bad byte" with sce
     "\n",
   ])
 
-  with_example(() => {
-    expect run_on(log, "All: true\n", new_year) == refused(1, "log.csv:3: {not_utf8}")
-  })
+  expect run_on(Files { log, holidays: new_year }) == refused(1, "log.csv:3: {not_utf8}")
 }
 
 test "input that only comes close to a slip is reported as usual" with scenarios {
@@ -456,10 +424,8 @@ test "input that only comes close to a slip is reported as usual" with scenarios
       Complex                  0       -        -       -        -         -
       Expedited                1     8.0     8.00       8        8         8
     """
-  with_example(() => {
-    expect run_on(log, filters, "2025-12-25\n" + new_year)
-      == CommandResult { stdout: expected + "\n" }
-  })
+  expect run_on(Files { log, filters, holidays: "2025-12-25\n" + new_year })
+    == CommandResult { stdout: expected + "\n" }
 }
 
 test "a log needs no ids, and the holidays need no dates" with scenarios {
@@ -482,20 +448,13 @@ test "a log needs no ids, and the holidays need no dates" with scenarios {
       Complex                  0       -        -       -        -         -
       Expedited                0       -        -       -        -         -
     """
-  with_example(() => {
-    expect run_on(log, "All: true\n", "# None.\n", "--last-month 9")
-      == CommandResult { stdout: expected + "\n" }
-  })
+  expect run_on(Files { log, holidays: "# None.\n" }, "--year 2026 --last-month 9")
+    == CommandResult { stdout: expected + "\n" }
 }
 
 fn expect_report_of(example: Example) {
-  with_example(() => {
-    write_file("log.csv", example.log)
-    write_file("filters.txt", example.filters)
-    write_file("holidays.txt", example.holidays)
-    expect run_command("{files} {example.options}")
-      == CommandResult { stdout: example.report + "\n" }
-  })
+  files = Files { log: example.log, filters: example.filters, holidays: example.holidays }
+  expect run_on(files, example.options) == CommandResult { stdout: example.report + "\n" }
 }
 
 test "the owner's examples of reports with limits" with scenarios {
@@ -517,56 +476,49 @@ test "the owner's examples of requests that arrive on a day off" with scenarios 
 
 test "a bad extension stops the report, even in another year's row" with scenarios {
   log = limit_examples.extensions_log.replace(",a,0", ",a,ten")
-  with_example(() => {
-    expect run_on(log, "All: true", new_year, "--limit 20 --extensions 'extra days'")
-      == refused(1, `log.csv:2: extra days is "ten", which isn't a number of days from 0 to 9999`)
-  })
+  expect run_on(
+    Files { log, holidays: new_year },
+    "--year 2026 --limit 20 --extensions 'extra days'",
+  ) == refused(1, `log.csv:2: extra days is "ten", which isn't a number of days from 0 to 9999`)
 }
 
 test "a filter's name can't send control characters to the terminal" with scenarios {
-  with_example(() => {
-    write_file("filters.txt", "A\u{1b}[2J: true")
-    expect run_command(arguments).stdout.contains("== A\u{fffd}[2J ==")
-  })
+  filters = "A\u{1b}[2J: true"
+  expect run_on(Files { ..example_files(), filters }).stdout.contains("== A\u{fffd}[2J ==")
 }
 
 test "an overdue request is named by its id, or else by the line that it starts on" with scenarios {
   rows = ["\"a\nb\"", "\u{a0}", "\u{1b}[2J\u{200f}c"].map(id => "{id},simple,2026-12-28,,,\n")
-  with_example(() => {
-    ran = run_on("\n" + fee_header + rows.join("\n"), "All: true", "", "--limit 2")
-    expect ran.stdout.lines().last_items(4) == [
-      "Longest overdue   Track    Received  Overdue since  Days over",
-      "  a\u{fffd}b            Simple  2026-12-28     2026-12-31          1",
-      "  line 6         Simple  2026-12-28     2026-12-31          1",
-      "  \u{fffd}[2J\u{fffd}c         Simple  2026-12-28     2026-12-31          1",
-    ]
-  })
+  ran = run_on(Files { log: "\n" + fee_header + rows.join("\n") }, "--year 2026 --limit 2")
+  expect ran.stdout.lines().last_items(4) == [
+    "Longest overdue   Track    Received  Overdue since  Days over",
+    "  a\u{fffd}b            Simple  2026-12-28     2026-12-31          1",
+    "  line 6         Simple  2026-12-28     2026-12-31          1",
+    "  \u{fffd}[2J\u{fffd}c         Simple  2026-12-28     2026-12-31          1",
+  ]
 }
 
 test "a wrong option, or a file that can't be read, exits with 2" with scenarios {
-  with_example(() => {
-    expect run_command(arguments.replace("log.csv", "x"))
+  with_files(example_files(), () => {
+    expect run_command("{file_arguments.replace("log.csv", "x")} --year 2026")
       == refused(2, `"x": no such file or folder`)
-    for options in ["", "--year 0", "--year 10000", "--year 2026 --last-month 13"] {
-      expect run_command("{files} {options}").exit_code == 2
-    }
   })
+
+  for options in ["", "--year 0", "--year 10000", "--year 2026 --last-month 13"] {
+    expect run_on(example_files(), options).exit_code == 2
+  }
 }
 
 test "a limit in any other form is a wrong option" with scenarios {
-  with_example(() => {
-    expect run_command("{arguments} --limit={each("20,30", "0", "-5", "")}") == refused(
-      2,
-      "--limit has to be a number from 1 to 9999, or three of them as in 20,30,10 (see --help)",
-    )
-  })
+  expect run_on(example_files(), "--year 2026 --limit={each("20,30", "0", "-5", "")}") == refused(
+    2,
+    "--limit has to be a number from 1 to 9999, or three of them as in 20,30,10 (see --help)",
+  )
 }
 
 test "extensions without a limit are a wrong option" with scenarios {
-  with_example(() => {
-    expect run_command("{arguments} --extensions id")
-      == refused(2, "--extensions needs --limit (see --help)")
-  })
+  expect run_on(example_files(), "--year 2026 --extensions id")
+    == refused(2, "--extensions needs --limit (see --help)")
 }
 
 test "an option that's given twice is refused, so that no file is ignored" with scenarios {
@@ -579,20 +531,22 @@ test "an option that's given twice is refused, so that no file is ignored" with 
     ("--extensions", "more"),
   )
 
-  with_example(() => {
+  options = "--year 2026 --last-month 12 --limit 20 --extensions extra {option} {value}"
+  with_files(example_files(), () => {
     write_file("more-holidays.txt", "2026-05-25 Memorial Day")
     write_file("more-filters.txt", "Referred: referred_in")
-    expect run_command("{arguments} --last-month 12 --limit 20 --extensions extra {option} {value}")
+    expect run_command("{file_arguments} {options}")
       == refused(2, "{option} was given twice (see --help)")
   })
 }
 
 test "--next-business-day takes no value, is given once, and is in the help" with scenarios {
-  with_example(() => {
-    expect run_command("{arguments} --next-business-day=yes")
-      == refused(2, "--next-business-day doesn't take a value (see --help)")
-    expect run_command("{arguments} --next-business-day --next-business-day")
-      == refused(2, "--next-business-day was given twice (see --help)")
+  expect run_on(example_files(), "--year 2026 --next-business-day=yes")
+    == refused(2, "--next-business-day doesn't take a value (see --help)")
+  expect run_on(example_files(), "--year 2026 --next-business-day --next-business-day")
+    == refused(2, "--next-business-day was given twice (see --help)")
+
+  with_files(example_files(), () => {
     expect run_command("--help").stdout.contains("\n  --next-business-day ")
   })
 }
@@ -600,21 +554,18 @@ test "--next-business-day takes no value, is given once, and is in the help" wit
 // The year ends on a Sunday, so the day of receipt is in the next one, which lists no holiday.
 test "a request stays in the year of its received date, and needs no later holidays"
     with scenarios {
-  with_example(() => {
-    write_file("log.csv", fee_header + "a,simple,2023-12-30,,2023-12-30..2023-12-31,\n")
-    write_file("filters.txt", "In 2023: received < 2024-01-01")
-    write_file("holidays.txt", "2023-12-25")
-    ran = run_command("{files} --year 2023 --next-business-day")
-    expect without_padding(ran.stdout).lines()[7..9] == [
-      "Pending at year's end Count Median Average Lowest Highest 90th pct",
-      "Simple 1 0.0 0.00 0 0 0",
-    ]
-  })
+  log = fee_header + "a,simple,2023-12-30,,2023-12-30..2023-12-31,\n"
+  files = Files { log, filters: "In 2023: received < 2024-01-01", holidays: "2023-12-25" }
+  ran = run_on(files, "--year 2023 --next-business-day")
+  expect single_spaced(ran.stdout).lines()[7..9] == [
+    "Pending at year's end Count Median Average Lowest Highest 90th pct",
+    "Simple 1 0.0 0.00 0 0 0",
+  ]
 }
 
 test "a reader that goes away ends the tool with 141" with scenarios {
-  with_example(() => {
-    process = start_command(arguments)
+  with_files(example_files(), () => {
+    process = start_command("{file_arguments} --year 2026")
     process.close_output()
     expect process.wait_for_exit(1m) == 141
   })
@@ -622,23 +573,22 @@ test "a reader that goes away ends the tool with 141" with scenarios {
 
 const model_header = "received,closed,track,tolled,component,referred_in,extension\n"
 
-fn without_padding(report: Str) -> Text {
+// Sets the columns apart by single spaces, whatever their widths.
+fn single_spaced(report: Str) -> Text {
   report.lines().map(line => line.words().list().join(" ") + "\n").join("")
 }
 
 fn expect_model_answer(options: Str, year: Year, cases: [Case], office: Office, law: Law?) {
-  write_file("log", model_header + cases.map(case => case.row(year)).join(""))
-  write_file("holidays", office.holidays.map(date => "{date}\n").join(""))
-  write_file("filters", "All: true\nLicensing: component = 'licensing' and not referred_in")
+  log = model_header + cases.map(case => case.row(year)).join("")
+  filters = "All: true\nLicensing: component = 'licensing' and not referred_in"
+  holidays = office.holidays.map(date => "{date}\n").join("")
   flag = if office.next_business_day { "--next-business-day" } else { "" }
-  ran = run_command(
-    "log --filters filters --holidays holidays {options} {flag} {law?.options() else ""}"
-  )
+  ran = run_on(Files { log, filters, holidays }, "{options} {flag} {law?.options() else ""}")
   if expected_mistake(cases, year, office.holidays) is some(mistake) {
-    expect ran == refused(1, "log:{mistake}")
+    expect ran == refused(1, "log.csv:{mistake}")
   } else {
     expect (ran.exit_code, ran.stderr) == (0, "")
-    expect without_padding(ran.stdout) == expected_report(cases, year, office, law)
+    expect single_spaced(ran.stdout) == expected_report(cases, year, office, law)
   }
 }
 
@@ -648,60 +598,58 @@ fn expect_model_report(
   options: Str,
   year: Year,
   cases: [Case],
-  days_off: [Near],
+  near_holidays: [Near],
   law: Law? = none,
   next_business_day: Bool = false,
 ) {
-  holidays = days_off.map(near => near.date(year))
+  holidays = near_holidays.map(near => near.date(year))
   forgotten = cases
     .flat_map(case => case.missing_years(year, holidays))
     .map(missing => time.Date { year: missing, month: 7, day: 4 })
   mended = cases.map(case => case.without_stray_tolls(year))
   expect expected_mistake(mended, year, holidays + forgotten) is none
   office = Office { holidays, next_business_day }
-  scenarios.run(main, autostart: false, () => {
-    expect_model_answer(options, year, cases, office, law)
-    expect_model_answer(options, year, mended, office, law)
-    expect_model_answer(
-      options,
-      year,
-      mended,
-      Office { ..office, holidays: holidays + forgotten },
-      law,
-    )
-  })
+  expect_model_answer(options, year, cases, office, law)
+  expect_model_answer(options, year, mended, office, law)
+  expect_model_answer(
+    options,
+    year,
+    mended,
+    Office { ..office, holidays: holidays + forgotten },
+    law,
+  )
 }
 
 fn options_for(year: Year) -> Text { "--year {year.number} --last-month {year.last_month}" }
 
-test "the report matches the model" (cases: List<Case>, days_off: List<Near>) with scenarios {
-  expect_model_report("--year 2026", Year { number: 2026, last_month: 12 }, cases, days_off)
+test "the report matches the model" (cases: List<Case>, near_holidays: List<Near>) with scenarios {
+  expect_model_report("--year 2026", Year { number: 2026, last_month: 12 }, cases, near_holidays)
 }
 
 test "any fiscal year's report matches the model" (
   year: Year,
   cases: List<Case>,
-  days_off: List<Near>,
+  near_holidays: List<Near>,
 ) with scenarios {
-  expect_model_report(options_for(year), year, cases, days_off)
+  expect_model_report(options_for(year), year, cases, near_holidays)
 }
 
 test "any report with limits matches the model" (
   year: Year,
   cases: List<Case>,
-  days_off: List<Near>,
+  near_holidays: List<Near>,
   law: Law,
 ) with scenarios {
-  expect_model_report(options_for(year), year, cases, days_off, law)
+  expect_model_report(options_for(year), year, cases, near_holidays, law)
 }
 
 test "any report with --next-business-day matches the model" (
   year: Year,
   cases: List<Case>,
-  days_off: List<Near>,
+  near_holidays: List<Near>,
   law: Law?,
 ) with scenarios {
-  expect_model_report(options_for(year), year, cases, days_off, law, next_business_day: true)
+  expect_model_report(options_for(year), year, cases, near_holidays, law, next_business_day: true)
 }
 
 // Returns the four figures in each row of the first backlog table.
@@ -720,35 +668,27 @@ test "the backlog adds up, and each year starts with what the last one left" (
   flag = each("", "--next-business-day")
   year = Year { number: 2026, last_month }
   log = model_header + cases.map(case => case.without_stray_tolls(year).row(year)).join("")
-  with_example(() => {
-    write_file("log.csv", log)
-    write_file("holidays.txt", "")
-    var left = [0, 0, 0, 0].list()
-    for number in 2025..=2027 {
-      options = options_for(Year { number, last_month })
-      rows = backlog_rows(run_command("{files} {options} {flag} {law.options()}").stdout)
-      expect rows.map(row => row[0]) == left
-      expect rows.all(row => row[0] + row[1] - row[2] == row[3])
-      left = rows.map(row => row[3])
-    }
-  })
+  files = Files { log, filters: example_filters }
+  var left = [0, 0, 0, 0].list()
+  for number in 2025..=2027 {
+    options = options_for(Year { number, last_month })
+    rows = backlog_rows(run_on(files, "{options} {flag} {law.options()}").stdout)
+    expect rows.map(row => row[0]) == left
+    expect rows.all(row => row[0] + row[1] - row[2] == row[3])
+    left = rows.map(row => row[3])
+  }
 }
 
 // The first row is closed in 2025, so only that year has a fee that isn't a number.
 test "a filter on two columns carries its backlog over, whatever other rows hold" with scenarios {
-  with_example(() => {
-    write_file(
-      "log.csv",
-      """
-        track,received,closed,tolled,fee,paid
-        simple,2025-03-03,2025-03-04,,n/a,0
-        simple,2025-03-03,,,9,9.00
-        """,
-    )
-    write_file("filters.txt", "Paid: fee = paid")
-    expect backlog_rows(run_command("{files} --year 2025 --limit 20").stdout)[0] == [0, 1, 0, 1]
-    expect backlog_rows(run_command("{files} --year 2026 --limit 20").stdout)[0] == [1, 0, 0, 1]
-  })
+  log = """
+    track,received,closed,tolled,fee,paid
+    simple,2025-03-03,2025-03-04,,n/a,0
+    simple,2025-03-03,,,9,9.00
+    """
+  files = Files { log, filters: "Paid: fee = paid", holidays: example_holidays }
+  expect backlog_rows(run_on(files, "--year 2025 --limit 20").stdout)[0] == [0, 1, 0, 1]
+  expect backlog_rows(run_on(files, "--year 2026 --limit 20").stdout)[0] == [1, 0, 0, 1]
 }
 
 // The years are the first and the last, a leap year and the one after it, and a century that has no
@@ -777,6 +717,15 @@ table Input | file: Str      | contents: [u8] {
   holidays  | "holidays.txt" | example_holidays
 }
 
+// Runs the example with other bytes in one of its files.
+fn run_with(damaged: Input, bytes: [u8]) -> CommandResult {
+  run_on(match damaged {
+    :log => Files { ..example_files(), log: bytes }
+    :filters => Files { ..example_files(), filters: bytes }
+    :holidays => Files { ..example_files(), holidays: bytes }
+  })
+}
+
 // Changes one byte of an input, or cuts the input off there.
 test "damaged input gives a whole report or a message, and never a crash" (
   damaged: Input,
@@ -786,18 +735,15 @@ test "damaged input gives a whole report or a message, and never a crash" (
   var bytes = copy damaged.contents
   at = Int(position) % bytes.size
   if new_byte is some(byte) { bytes[at] = byte } else { bytes.truncate(at) }
-  with_example(() => {
-    write_file(damaged.file, bytes)
-    ran = run_command(arguments)
-    if bytes.utf8() is none {
-      line = bytes[..at].split('\n').count()
-      expect ran == refused(1, "{damaged.file}:{line}: {not_utf8}")
-    } else if ran.exit_code == 0 {
-      expect ran.stdout.starts_with("Processing time") and ran.stderr == ""
-    } else {
-      expect (ran.exit_code, ran.stdout, ran.stderr.lines().size) == (1, "", 1)
-    }
-  })
+  ran = run_with(damaged, bytes)
+  if bytes.utf8() is none {
+    line = bytes[..at].split('\n').count()
+    expect ran == refused(1, "{damaged.file}:{line}: {not_utf8}")
+  } else if ran.exit_code == 0 {
+    expect ran.stdout.starts_with("Processing time") and ran.stderr == ""
+  } else {
+    expect (ran.exit_code, ran.stdout, ran.stderr.lines().size) == (1, "", 1)
+  }
 }
 
 table Piece   | bytes: List<u8> {
@@ -820,10 +766,7 @@ test "the first bad byte's line is given, whatever is around it" (
   bad = codec.from_hex(each("e9", "e282", "eda080", "fffe")) else panic("that's hex")
   line = 1 + before.count(piece => piece is :lf | :cr_lf)
   start = before.flat_map(piece => copy piece.bytes) + bad
-  with_example(() => {
-    for bytes in [start, concat([start, "\n", after])] {
-      write_file(damaged.file, bytes)
-      expect run_command(arguments) == refused(1, "{damaged.file}:{line}: {not_utf8}")
-    }
-  })
+  for bytes in [start, concat([start, "\n", after])] {
+    expect run_with(damaged, bytes) == refused(1, "{damaged.file}:{line}: {not_utf8}")
+  }
 }
