@@ -6,17 +6,16 @@ import server/scenarios { CommandResult, run_command, start_command, write_file 
 import ./helpers { no_column, spaces, unseen }
 import ./limit_examples { Example }
 import ./model { Case, Law, Near, Office, Year, expected_mistake, expected_report }
-import ./receipt_examples
 
 // The command's three input files.
-data Files { log: [u8], filters: [u8] = "All: true", holidays: [u8] = "" }
+pub data Files { log: [u8], filters: [u8] = "All: true", holidays: [u8] = "" }
 
 const example_log: [u8] = embed "../example/requests.csv"
 const example_filters: [u8] = embed "../example/filters.txt"
 const example_holidays: [u8] = embed "../example/holidays.txt"
 const example_report: [u8] = embed "../example/report.txt"
 
-fn example_files() -> Files {
+pub fn example_files() -> Files {
   Files { log: example_log, filters: example_filters, holidays: example_holidays }
 }
 
@@ -32,13 +31,27 @@ fn with_files(files: Files, scene: fn()) {
   })
 }
 
-fn run_on(files: Files, options: Str = "--year 2026") -> CommandResult {
+pub fn run_on(files: Files, options: Str = "--year 2026") -> CommandResult {
   var ran: CommandResult? = none
   with_files(files, () => { ran = run_command("{file_arguments} {options}") })
   ran else panic("the scene was played")
 }
 
-fn refused(exit_code: Int, message: Str) -> CommandResult {
+const reports = embed "end_to_end/reports/"
+
+// A run that printed the report in end_to_end/reports/NAME.txt, and nothing else.
+pub fn printed(name: Str) -> CommandResult {
+  (_, report) =
+    reports.first_where(((file, _)) => file == "{name}.txt") else panic("there's no such report")
+  CommandResult { stdout: report.utf8_lossy() }
+}
+
+// Sets the columns apart by single spaces, whatever their widths.
+pub fn single_spaced(report: Str) -> Text {
+  report.lines().map(line => line.words().list().join(" ") + "\n").join("")
+}
+
+pub fn refused(exit_code: Int, message: Str) -> CommandResult {
   CommandResult { exit_code, stderr: "annual-report: {message}\n" }
 }
 
@@ -466,14 +479,6 @@ test "the owner's examples of reports with limits" with scenarios {
   expect_report_of(example)
 }
 
-test "the owner's examples of requests that arrive on a day off" with scenarios {
-  example = each(
-    receipt_examples.weekends, receipt_examples.without_the_option, receipt_examples.holidays,
-    receipt_examples.limit_and_ties, receipt_examples.fiscal_2025, receipt_examples.fiscal_2026,
-  )
-  expect_report_of(example)
-}
-
 test "a bad extension stops the report, even in another year's row" with scenarios {
   log = limit_examples.extensions_log.replace(",a,0", ",a,ten")
   expect run_on(
@@ -551,18 +556,6 @@ test "--next-business-day takes no value, is given once, and is in the help" wit
   })
 }
 
-// The year ends on a Sunday, so the day of receipt is in the next one, which lists no holiday.
-test "a request stays in the year of its received date, and needs no later holidays"
-    with scenarios {
-  log = fee_header + "a,simple,2023-12-30,,2023-12-30..2023-12-31,\n"
-  files = Files { log, filters: "In 2023: received < 2024-01-01", holidays: "2023-12-25" }
-  ran = run_on(files, "--year 2023 --next-business-day")
-  expect single_spaced(ran.stdout).lines()[7..9] == [
-    "Pending at year's end Count Median Average Lowest Highest 90th pct",
-    "Simple 1 0.0 0.00 0 0 0",
-  ]
-}
-
 test "a reader that goes away ends the tool with 141" with scenarios {
   with_files(example_files(), () => {
     process = start_command("{file_arguments} --year 2026")
@@ -572,11 +565,6 @@ test "a reader that goes away ends the tool with 141" with scenarios {
 }
 
 const model_header = "received,closed,track,tolled,component,referred_in,extension\n"
-
-// Sets the columns apart by single spaces, whatever their widths.
-fn single_spaced(report: Str) -> Text {
-  report.lines().map(line => line.words().list().join(" ") + "\n").join("")
-}
 
 fn expect_model_answer(options: Str, year: Year, cases: [Case], office: Office, law: Law?) {
   log = model_header + cases.map(case => case.row(year)).join("")
