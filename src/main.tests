@@ -4,7 +4,6 @@ import csv
 import time
 import server/scenarios { CommandResult, run_command, start_command, write_file }
 import ./helpers { no_column, spaces, unseen }
-import ./limit_examples { Example }
 import ./model { Case, Law, Near, Office, Year, expected_mistake, expected_report }
 
 // The command's three input files.
@@ -12,7 +11,7 @@ pub data Files { log: [u8], filters: [u8] = "All: true", holidays: [u8] = "" }
 
 const example_log: [u8] = embed "../example/requests.csv"
 const example_filters: [u8] = embed "../example/filters.txt"
-const example_holidays: [u8] = embed "../example/holidays.txt"
+pub const example_holidays: [u8] = embed "../example/holidays.txt"
 const example_report: [u8] = embed "../example/report.txt"
 
 pub fn example_files() -> Files {
@@ -49,6 +48,13 @@ pub fn printed(name: Str) -> CommandResult {
 // Sets the columns apart by single spaces, whatever their widths.
 pub fn single_spaced(report: Str) -> Text {
   report.lines().map(line => line.words().list().join(" ") + "\n").join("")
+}
+
+// Returns the four figures in each row of the first backlog table.
+pub fn backlog_rows(report: Str) -> List<List<Int>> {
+  lines = report.lines()
+  heading = lines.find_where(line => line.starts_with("Backlog")) else panic("there's no backlog")
+  lines[heading + 1..heading + 5].map(line => line.words().filter_map(word => word.to_int()))
 }
 
 pub fn refused(exit_code: Int, message: Str) -> CommandResult {
@@ -173,70 +179,6 @@ test "a request that's listed twice under the heading ID is refused" with scenar
   log = "ID,track,received,closed,tolled\na,simple,2026-03-02,,\na,simple,2026-03-02,2026-03-31,\n"
   expect run_on(Files { log })
     == refused(1, `log.csv:3: request "a" is already on line 2, with the same received date`)
-}
-
-test "a column headed Id names the longest overdue, and filters spell it that way" with scenarios {
-  example = Example {
-    log: case_header.replace("id,", "Id,") + case_rows,
-    filters: "Everything: 1 = 1\nNot appeals: `Case Type` != \"appeal\" and Id != 'b'\n",
-    holidays: "",
-    options: "--year 2026 --limit 20",
-    report: """
-      Processing time in business days, 2026-01-01 to 2026-12-31
-
-      == Everything ==
-      Closed in the year     Count  Median  Average  Lowest  Highest  90th pct
-        Simple                   2    11.0    11.00       1       21        21
-        Complex                  0       -        -       -        -         -
-        Expedited                0       -        -       -        -         -
-      Pending at year's end  Count  Median  Average  Lowest  Highest  90th pct
-        Simple                   0       -        -       -        -         -
-        Complex                  1    43.0    43.00      43       43        43
-        Expedited                0       -        -       -        -         -
-
-      Timeliness    Limit  Closed on time  Closed late  % on time
-        Simple         20               1            1       50.0
-        Complex        20               0            0          -
-        Expedited      20               0            0          -
-        All tracks      -               1            1       50.0
-
-      Backlog       At start  Fell overdue  Closed late  At end
-        Simple             0             1            1       0
-        Complex            0             1            0       1
-        Expedited          0             0            0       0
-        All tracks         0             2            1       1
-
-      Longest overdue    Track    Received  Overdue since  Days over
-        c              Complex  2026-11-02     2026-12-01         23
-
-      == Not appeals ==
-      Closed in the year     Count  Median  Average  Lowest  Highest  90th pct
-        Simple                   0       -        -       -        -         -
-        Complex                  0       -        -       -        -         -
-        Expedited                0       -        -       -        -         -
-      Pending at year's end  Count  Median  Average  Lowest  Highest  90th pct
-        Simple                   0       -        -       -        -         -
-        Complex                  1    43.0    43.00      43       43        43
-        Expedited                0       -        -       -        -         -
-
-      Timeliness    Limit  Closed on time  Closed late  % on time
-        Simple         20               0            0          -
-        Complex        20               0            0          -
-        Expedited      20               0            0          -
-        All tracks      -               0            0          -
-
-      Backlog       At start  Fell overdue  Closed late  At end
-        Simple             0             0            0       0
-        Complex            0             1            0       1
-        Expedited          0             0            0       0
-        All tracks         0             1            0       1
-
-      Longest overdue    Track    Received  Overdue since  Days over
-        c              Complex  2026-11-02     2026-12-01         23
-      """,
-  }
-
-  expect_report_of(example)
 }
 
 test "a toll in the wrong year is refused" with scenarios {
@@ -465,42 +407,9 @@ test "a log needs no ids, and the holidays need no dates" with scenarios {
     == CommandResult { stdout: expected + "\n" }
 }
 
-fn expect_report_of(example: Example) {
-  files = Files { log: example.log, filters: example.filters, holidays: example.holidays }
-  expect run_on(files, example.options) == CommandResult { stdout: example.report + "\n" }
-}
-
-test "the owner's examples of reports with limits" with scenarios {
-  example = each(
-    limit_examples.limit_for_each_track, limit_examples.tolls, limit_examples.extensions,
-    limit_examples.fiscal_2025, limit_examples.fiscal_2026, limit_examples.ties_past_ten,
-    limit_examples.two_columns,
-  )
-  expect_report_of(example)
-}
-
-test "a bad extension stops the report, even in another year's row" with scenarios {
-  log = limit_examples.extensions_log.replace(",a,0", ",a,ten")
-  expect run_on(
-    Files { log, holidays: new_year },
-    "--year 2026 --limit 20 --extensions 'extra days'",
-  ) == refused(1, `log.csv:2: extra days is "ten", which isn't a number of days from 0 to 9999`)
-}
-
 test "a filter's name can't send control characters to the terminal" with scenarios {
   filters = "A\u{1b}[2J: true"
   expect run_on(Files { ..example_files(), filters }).stdout.contains("== A\u{fffd}[2J ==")
-}
-
-test "an overdue request is named by its id, or else by the line that it starts on" with scenarios {
-  rows = ["\"a\nb\"", "\u{a0}", "\u{1b}[2J\u{200f}c"].map(id => "{id},simple,2026-12-28,,,\n")
-  ran = run_on(Files { log: "\n" + fee_header + rows.join("\n") }, "--year 2026 --limit 2")
-  expect ran.stdout.lines().last_items(4) == [
-    "Longest overdue   Track    Received  Overdue since  Days over",
-    "  a\u{fffd}b            Simple  2026-12-28     2026-12-31          1",
-    "  line 6         Simple  2026-12-28     2026-12-31          1",
-    "  \u{fffd}[2J\u{fffd}c         Simple  2026-12-28     2026-12-31          1",
-  ]
 }
 
 test "a wrong option, or a file that can't be read, exits with 2" with scenarios {
@@ -640,13 +549,6 @@ test "any report with --next-business-day matches the model" (
   expect_model_report(options_for(year), year, cases, near_holidays, law, next_business_day: true)
 }
 
-// Returns the four figures in each row of the first backlog table.
-fn backlog_rows(report: Str) -> List<List<Int>> {
-  lines = report.lines()
-  heading = lines.find_where(line => line.starts_with("Backlog")) else panic("there's no backlog")
-  lines[heading + 1..heading + 5].map(line => line.words().filter_map(word => word.to_int()))
-}
-
 // This doesn't depend on the model's figures, which could share a mistake with the program's.
 test "the backlog adds up, and each year starts with what the last one left" (
   last_month: time.Month,
@@ -665,18 +567,6 @@ test "the backlog adds up, and each year starts with what the last one left" (
     expect rows.all(row => row[0] + row[1] - row[2] == row[3])
     left = rows.map(row => row[3])
   }
-}
-
-// The first row is closed in 2025, so only that year has a fee that isn't a number.
-test "a filter on two columns carries its backlog over, whatever other rows hold" with scenarios {
-  log = """
-    track,received,closed,tolled,fee,paid
-    simple,2025-03-03,2025-03-04,,n/a,0
-    simple,2025-03-03,,,9,9.00
-    """
-  files = Files { log, filters: "Paid: fee = paid", holidays: example_holidays }
-  expect backlog_rows(run_on(files, "--year 2025 --limit 20").stdout)[0] == [0, 1, 0, 1]
-  expect backlog_rows(run_on(files, "--year 2026 --limit 20").stdout)[0] == [1, 0, 0, 1]
 }
 
 // The years are the first and the last, a leap year and the one after it, and a century that has no
