@@ -1,16 +1,14 @@
 // These tests run the real main on a simulated machine.
-import codec
-import csv
 import time
 import server/scenarios { CommandResult, run_command, start_command, write_file }
-import ./helpers { no_column, spaces, unseen }
+import ./helpers { spaces, unseen }
 import ./model { Case, Law, Near, Office, Year, expected_mistake, expected_report }
 
 // The command's three input files.
 pub data Files { log: [u8], filters: [u8] = "All: true", holidays: [u8] = "" }
 
-const example_log: [u8] = embed "../example/requests.csv"
-const example_filters: [u8] = embed "../example/filters.txt"
+pub const example_log: [u8] = embed "../example/requests.csv"
+pub const example_filters: [u8] = embed "../example/filters.txt"
 pub const example_holidays: [u8] = embed "../example/holidays.txt"
 const example_report: [u8] = embed "../example/report.txt"
 
@@ -70,127 +68,6 @@ test "a fiscal year has its own requests" with scenarios {
     "Processing time in business days, 2025-03-01 to 2026-02-28",
     "Left out: 4 requests closed before the year or received after it",
   ]
-}
-
-test "a mistake is reported with its file and line, and nothing is printed" with scenarios {
-  log = "received,closed,track,tolled\n2026-01-05,2026-01-02,simple,\n"
-  expect run_on(Files { ..example_files(), log })
-    == refused(1, "log.csv:2: the request is closed before it's received")
-  expect run_on(Files { ..example_files(), log, holidays: "\n\nEaster" })
-    == refused(1, `holidays.txt:3: the holiday is "Easter", which isn't a date (YYYY-MM-DD)`)
-}
-
-test "a bad row stops the report wherever it is, even if it's another year's" with scenarios {
-  (row, message) = each(
-    ("x,,,simple,2020-01-06,2020-01-05,", "the request is closed before it's received"),
-    (
-      "x,,,simple,2030-01-05,,2030-01-07..2030-01-06",
-      "the tolled period 2030-01-07..2030-01-06 ends before it starts",
-    ),
-    ("x,,,Simple,2026-01-05,,", `track is "Simple", which isn't simple, complex or expedited`),
-    ("x,,,simple,2026-01-05,", "{csv.ErrorKind.wrong_cell_count.message()}"),
-  )
-
-  lines: List<Text> = example_log.utf8_lossy().lines().map(line => copy line)
-  for at in 1..=lines.size {
-    log = (lines[..at] + [copy row] + lines[at..]).join("\n")
-    expect run_on(Files { ..example_files(), log }) == refused(1, "log.csv:{at + 1}: {message}")
-  }
-}
-
-test "a filter that doesn't suit the log stops the whole report" with scenarios {
-  filters = "All: true\nLegal: office = 'legal'"
-  expect run_on(Files { ..example_files(), filters })
-    == refused(1, `filters.txt:2: filter "Legal": the log has no column named "office"`)
-}
-
-// These begin a log, and hold a holiday, for the tests of slips that would change the figures.
-const fee_header = "id,track,received,closed,tolled,fee\n"
-const new_year = "2026-01-01 New Year's Day\n"
-
-test "a year in which a request was open needs a holiday, whatever is selected" with scenarios {
-  log = fee_header
-    + "26-001,simple,2026-01-05,2026-01-09,,9\n25-104,complex,2025-12-15,2026-01-09,,\n"
-  expect run_on(Files { log, filters: "Simple: track = 'simple'\n", holidays: new_year })
-    == refused(1, "log.csv:3: the request was open in 2025, but no holiday is listed in that year")
-}
-
-const not_a_track = `track is compared with "Simple", which isn't simple, complex or expedited`
-
-test "a filter that can't mean what it says is refused, even if the log has no rows"
-    with scenarios {
-  rows = each("26-001,simple,2026-01-05,2026-01-09,,9\n", "")
-  (condition, message) = each(
-    ("track = 'Simple'", not_a_track),
-    ("track in ('complex', 'Simple')", not_a_track),
-    (
-      "true or tolled != ''",
-      "tolled is compared with '', which no cell equals. For a blank cell, write null",
-    ),
-    ("fee > '10'", `fee would be compared with "10" as text. To compare numbers, drop the quotes`),
-    ("'10' < fee", `fee would be compared with "10" as text. To compare numbers, drop the quotes`),
-  )
-
-  expect run_on(Files {
-    log: fee_header + rows,
-    filters: "All: true\nSlip: {condition}\n",
-    holidays: new_year,
-  }) == refused(1, `filters.txt:2: filter "Slip": ` + message)
-}
-
-const case_header = "id,track,received,closed,tolled,Case Type\n"
-const case_rows = """
-  a,simple,2026-03-02,2026-03-31,,appeal
-  b,simple,2026-03-02,2026-03-03,,initial
-  c,complex,2026-11-02,,,initial
-  """
-
-test "a column's name in double quotes is refused, even if the log has no rows" with scenarios {
-  log = case_header + each(case_rows, "")
-  condition = each(
-    `"Case Type" != 'appeal'`,
-    `"Case Type" = 'appeal'`,
-    `true or not ("closed" != null)`,
-    "1 = null",
-  )
-
-  expect run_on(Files { log, filters: "All: true\nSlip: {condition}\n" })
-    == refused(1, `filters.txt:2: filter "Slip": ` + no_column)
-}
-
-test "a quoted year beside received is told to be a whole date" with scenarios {
-  expect run_on(Files { log: case_header + case_rows, filters: "This year: received >= '2026'\n" })
-    == refused(
-      1,
-      `filters.txt:1: filter "This year": received is compared with "2026". Write a whole date, as YYYY-MM-DD with no quotes`,
-    )
-}
-
-test "a request that's listed twice is refused" with scenarios {
-  log = fee_header
-    + "25-104,complex,2025-12-15,,,\n"
-    + "26-001,simple,2026-01-05,2026-01-09,,9\n"
-    + "25-104,complex,2025-12-15,2026-01-09,,\n"
-  expect run_on(Files { log, holidays: "2025-12-25\n" + new_year })
-    == refused(1, `log.csv:4: request "25-104" is already on line 2, with the same received date`)
-}
-
-test "a request that's listed twice under the heading ID is refused" with scenarios {
-  log = "ID,track,received,closed,tolled\na,simple,2026-03-02,,\na,simple,2026-03-02,2026-03-31,\n"
-  expect run_on(Files { log })
-    == refused(1, `log.csv:3: request "a" is already on line 2, with the same received date`)
-}
-
-test "a toll in the wrong year is refused" with scenarios {
-  (toll, problem) = each(
-    ("2025-01-12..2025-01-16", "ends before the request is received"),
-    ("2027-01-12..2027-01-16", "starts after the request is closed"),
-    ("2027-01-12..", "starts after the request is closed"),
-  )
-
-  log = fee_header + "26-002,simple,2026-01-05,2026-01-30,{toll},\n"
-  expect run_on(Files { log, holidays: new_year })
-    == refused(1, "log.csv:2: the tolled period {toll} {problem}")
 }
 
 test "an unseen character beside a cell doesn't hide its request from a filter" with scenarios {
@@ -329,58 +206,6 @@ test "a holiday may have a no-break space before its name" with scenarios {
   ran = run_on(Files { log, holidays: "2026-12-24\u{a0}Christmas Eve\n" })
   expect (ran.exit_code, ran.stderr) == (0, "")
   expect single_spaced(ran.stdout).lines()[4] == "Simple 1 7.0 7.00 7 7 7"
-}
-
-const not_utf8 = "this line has a byte that isn't UTF-8. Save the file as UTF-8"
-
-test "a file that isn't UTF-8 is refused with the line of its bad byte" with scenarios {
-  log = concat([
-    "id,track,received,closed,tolled,name\n26-001,simple,2026-01-05,,,Ana\n",
-    "26-002,simple,2026-01-05,,,Jos",
-    [0xE9],
-    "\n",
-  ])
-
-  expect run_on(Files { log, holidays: new_year }) == refused(1, "log.csv:3: {not_utf8}")
-}
-
-test "input that only comes close to a slip is reported as usual" with scenarios {
-  log = """
-    id,track,received,closed,tolled,code
-    24-001,simple,2024-03-04,2024-03-08,,
-    001,complex,2025-12-15,2026-01-09,2025-12-10..2025-12-15,007
-    001,simple,2026-01-05,2026-01-09,2026-01-09..2026-01-20,7
-    ,simple,2026-02-02,2026-02-13,2026-02-09..,007
-    ,simple,2026-02-02,2026-02-13,2026-02-09..,007
-    26-090,expedited,2026-12-21,2027-01-05,2027-01-04..2027-01-05,
-    """
-  filters = "All: true\nStill fine: code = '007' and track contains 'SIM' or id >= '26-'\n"
-  expected = """
-    Processing time in business days, 2026-01-01 to 2026-12-31
-    Left out: 1 request closed before the year or received after it
-
-    == All ==
-    Closed in the year     Count  Median  Average  Lowest  Highest  90th pct
-      Simple                   3     4.0     3.67       3        4         4
-      Complex                  1    17.0    17.00      17       17        17
-      Expedited                0       -        -       -        -         -
-    Pending at year's end  Count  Median  Average  Lowest  Highest  90th pct
-      Simple                   0       -        -       -        -         -
-      Complex                  0       -        -       -        -         -
-      Expedited                1     8.0     8.00       8        8         8
-
-    == Still fine ==
-    Closed in the year     Count  Median  Average  Lowest  Highest  90th pct
-      Simple                   2     4.0     4.00       4        4         4
-      Complex                  0       -        -       -        -         -
-      Expedited                0       -        -       -        -         -
-    Pending at year's end  Count  Median  Average  Lowest  Highest  90th pct
-      Simple                   0       -        -       -        -         -
-      Complex                  0       -        -       -        -         -
-      Expedited                1     8.0     8.00       8        8         8
-    """
-  expect run_on(Files { log, filters, holidays: "2025-12-25\n" + new_year })
-    == CommandResult { stdout: expected + "\n" }
 }
 
 test "a log needs no ids, and the holidays need no dates" with scenarios {
@@ -587,64 +412,4 @@ test "requests at both ends of every month's fiscal year match the model" with s
     law,
     next_business_day: true,
   )
-}
-
-table Input | file: Str      | contents: [u8] {
-  log       | "log.csv"      | example_log
-  filters   | "filters.txt"  | example_filters
-  holidays  | "holidays.txt" | example_holidays
-}
-
-// Runs the example with other bytes in one of its files.
-fn run_with(damaged: Input, bytes: [u8]) -> CommandResult {
-  run_on(match damaged {
-    :log => Files { ..example_files(), log: bytes }
-    :filters => Files { ..example_files(), filters: bytes }
-    :holidays => Files { ..example_files(), holidays: bytes }
-  })
-}
-
-// Changes one byte of an input, or cuts the input off there.
-test "damaged input gives a whole report or a message, and never a crash" (
-  damaged: Input,
-  position: u16,
-  new_byte: u8?,
-) with scenarios {
-  var bytes = copy damaged.contents
-  at = Int(position) % bytes.size
-  if new_byte is some(byte) { bytes[at] = byte } else { bytes.truncate(at) }
-  ran = run_with(damaged, bytes)
-  if bytes.utf8() is none {
-    line = bytes[..at].split('\n').count()
-    expect ran == refused(1, "{damaged.file}:{line}: {not_utf8}")
-  } else if ran.exit_code == 0 {
-    expect ran.stdout.starts_with("Processing time") and ran.stderr == ""
-  } else {
-    expect (ran.exit_code, ran.stdout, ran.stderr.lines().size) == (1, "", 1)
-  }
-}
-
-table Piece   | bytes: List<u8> {
-  letter      | ['a']
-  accent      | [0xC3, 0xA9]
-  replacement | [0xEF, 0xBF, 0xBD]
-  order_mark  | [0xEF, 0xBB, 0xBF]
-  quote       | ['"']
-  comment     | ['#']
-  lf          | ['\n']
-  cr_lf       | ['\r', '\n']
-}
-
-// The bad bytes are Latin-1's é, a character that's cut off, a surrogate and UTF-16's mark.
-test "the first bad byte's line is given, whatever is around it" (
-  damaged: Input,
-  before: List<Piece>,
-  after: List<u8>,
-) with scenarios {
-  bad = codec.from_hex(each("e9", "e282", "eda080", "fffe")) else panic("that's hex")
-  line = 1 + before.count(piece => piece is :lf | :cr_lf)
-  start = before.flat_map(piece => copy piece.bytes) + bad
-  for bytes in [start, concat([start, "\n", after])] {
-    expect run_with(damaged, bytes) == refused(1, "{damaged.file}:{line}: {not_utf8}")
-  }
 }

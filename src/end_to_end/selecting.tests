@@ -1,6 +1,7 @@
 // Which requests a filter selects, and the filters that stop the report.
 import server/scenarios
-import /src/main { Files, backlog_rows, example_holidays, printed, run_on }
+import /src/helpers { no_column }
+import /src/main { Files, backlog_rows, example_files, example_holidays, printed, refused, run_on }
 
 test "two columns are equal or not by each row's own cells" with scenarios {
   log = """
@@ -27,4 +28,59 @@ test "a filter on two columns carries its backlog over, whatever other rows hold
   files = Files { log, filters: "Paid: fee = paid", holidays: example_holidays }
   expect backlog_rows(run_on(files, "--year 2025 --limit 20").stdout)[0] == [0, 1, 0, 1]
   expect backlog_rows(run_on(files, "--year 2026 --limit 20").stdout)[0] == [1, 0, 0, 1]
+}
+
+test "a filter that doesn't suit the log stops the whole report" with scenarios {
+  filters = "All: true\nLegal: office = 'legal'"
+  expect run_on(Files { ..example_files(), filters })
+    == refused(1, `filters.txt:2: filter "Legal": the log has no column named "office"`)
+}
+
+const not_a_track = `track is compared with "Simple", which isn't simple, complex or expedited`
+
+test "a filter that can't mean what it says is refused, even if the log has no rows"
+    with scenarios {
+  rows = each("26-001,simple,2026-01-05,2026-01-09,,9\n", "")
+  (condition, message) = each(
+    ("track = 'Simple'", not_a_track),
+    ("track in ('complex', 'Simple')", not_a_track),
+    (
+      "true or tolled != ''",
+      "tolled is compared with '', which no cell equals. For a blank cell, write null",
+    ),
+    ("fee > '10'", `fee would be compared with "10" as text. To compare numbers, drop the quotes`),
+    ("'10' < fee", `fee would be compared with "10" as text. To compare numbers, drop the quotes`),
+  )
+
+  log = "id,track,received,closed,tolled,fee\n" + rows
+  expect run_on(Files { log, filters: "All: true\nSlip: {condition}\n", holidays: "2026-01-01\n" })
+    == refused(1, `filters.txt:2: filter "Slip": ` + message)
+}
+
+const case_header = "id,track,received,closed,tolled,Case Type\n"
+const case_rows = """
+  a,simple,2026-03-02,2026-03-31,,appeal
+  b,simple,2026-03-02,2026-03-03,,initial
+  c,complex,2026-11-02,,,initial
+  """
+
+test "a column's name in double quotes is refused, even if the log has no rows" with scenarios {
+  log = case_header + each(case_rows, "")
+  condition = each(
+    `"Case Type" != 'appeal'`,
+    `"Case Type" = 'appeal'`,
+    `true or not ("closed" != null)`,
+    "1 = null",
+  )
+
+  expect run_on(Files { log, filters: "All: true\nSlip: {condition}\n" })
+    == refused(1, `filters.txt:2: filter "Slip": ` + no_column)
+}
+
+test "a quoted year beside received is told to be a whole date" with scenarios {
+  files = Files { log: case_header + case_rows, filters: "This year: received >= '2026'\n" }
+  expect run_on(files) == refused(
+    1,
+    `filters.txt:1: filter "This year": received is compared with "2026". Write a whole date, as YYYY-MM-DD with no quotes`,
+  )
 }
