@@ -84,6 +84,20 @@ test "a bad row is refused with its line" {
   }
 }
 
+test "of several mistakes in a row, the dates come first, then the track and then the tolls" {
+  for (row, message) in [
+    ("x,y,hard,3", `received is "x", which isn't a date (YYYY-MM-DD)`),
+    ("2026-01-05,2026-01-04,hard,3", "the request is closed before it's received"),
+    ("2026-01-05,,hard,3", `track is "hard", which isn't simple, complex or expedited`),
+    (
+      "2026-01-05,,simple,2026-01-01..2026-01-02;3",
+      "the tolled period 2026-01-01..2026-01-02 ends before the request is received",
+    ),
+  ] {
+    expect mistake_in("extra,{header}ten,{row}", "extra") == "2: {message}"
+  }
+}
+
 // The request is from a year long ago.
 fn log_with_extension(cell: Str) -> Text {
   "received,closed,track,tolled, extra days\n2019-03-04,2019-03-08,simple,,{cell}"

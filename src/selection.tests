@@ -128,6 +128,18 @@ test "a slip's message says what to write, ahead of any complaint about its kind
     == "due would be compared with \"{number}\" as text. To compare numbers, drop the quotes"
 }
 
+test "of several mistakes, a comparison with no column comes first, and then the leftmost" {
+  not_a_number = `code is "x" on line 4 of the log, which isn't a number`
+  not_a_track = `track is compared with "Simple", which isn't simple, complex or expedited`
+  expect selected_by("code = 7 and missing = 1 and 'a' = 'b'") == no_column
+  expect selected_by("code = 7 and track = 'Simple'") == not_a_number
+  expect selected_by("track = 'Simple' and code = 7") == not_a_track
+  expect selected_by("track in (7, 'Simple')") == not_a_track
+  expect selected_by("missing = ''") == `the log has no column named "missing"`
+  expect selected_by("code > ^received")
+    == `code is "007" on line 2 of the log, which isn't a date (YYYY-MM-DD)`
+}
+
 // Returns what a message says to write in place of the quoted text.
 fn advised_by(message: Str, text: Str) -> Text {
   if message.contains("drop the quotes") { return copy text }

@@ -52,6 +52,22 @@ test "the limit runs from the day of receipt, but ties and filters go by the log
     == printed("deferred_limit_and_ties")
 }
 
+// The ids are under `id`, so those under `ID` aren't repeats.
+test "nothing is taken off if the day of receipt is tolled, or comes too late" with scenarios {
+  log = """
+    ID,id,track,received,closed,tolled
+    x,tolled monday,simple,2026-03-07,2026-03-11,2026-03-09..2026-03-09
+    x,tolled tuesday,complex,2026-03-07,2026-03-11,2026-03-10..2026-03-10
+    x,closed sunday,expedited,2026-03-07,2026-03-08,
+    x,last holiday,expedited,2026-12-31,,
+    x,open,simple,2026-12-19,,2026-12-21..2026-12-21
+    x,,complex,2026-12-19,,
+    """
+  files = Files { log, holidays: "2026-12-25\n2026-12-31\n" }
+  expect run_on(files, "--year 2026 --limit 1 --next-business-day")
+    == printed("deferred_and_tolled")
+}
+
 const fiscal_log = """
   id,received,closed,track,tolled,extra
   A,2025-09-20,2025-10-10,simple,,1

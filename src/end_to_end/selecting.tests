@@ -3,6 +3,24 @@ import server/scenarios
 import /src/helpers { no_column }
 import /src/main { Files, backlog_rows, example_files, example_holidays, printed, refused, run_on }
 
+test "each comparison reads its column as the kind of value that it needs" with scenarios {
+  log = """
+    id,office,referred_in,fee,due,track,received,closed,tolled
+    a,Mayor's Office,No,9.00,2026-03-30,simple,2026-03-02,2026-03-31,
+    b,Field Office,YES,25,2026-03-30,simple,2026-03-02,2026-03-04,
+    c,field office,true,100,2026-04-10,complex,2026-03-02,2026-04-13,2026-03-09..2026-03-13
+    d,,,,2026-12-30,complex,2026-12-01,,
+    e,Licensing,no,9,2026-12-31,expedited,2026-12-21,2027-01-05,
+    """
+  filters = """
+    Field, referred: office like 'f_eld%' and referred_in
+    Past due: closed\u{200b} > \u{200b}due
+    Listed: fee in (9, '100') and office not in ('Mayor\\'s Office', 'Field Office')
+    Not licensing: office != 'Licensing' and not referred_in
+    """
+  expect run_on(Files { log, filters, holidays: "2026-12-25\n" }) == printed("mixed_conditions")
+}
+
 test "two columns are equal or not by each row's own cells" with scenarios {
   log = """
     id,received,closed,track,tolled,fee,paid
@@ -83,4 +101,30 @@ test "a quoted year beside received is told to be a whole date" with scenarios {
     1,
     `filters.txt:1: filter "This year": received is compared with "2026". Write a whole date, as YYYY-MM-DD with no quotes`,
   )
+}
+
+const fee_log = "id,fee,track,received,closed,tolled\na,9,simple,2026-03-02,2026-03-31,\n"
+
+test "null before a quoted name is told to name a column, and not to move" with scenarios {
+  expect run_on(Files { log: fee_log, filters: "All: true\nOpen: null = \"closed\"\n" })
+    == refused(1, `filters.txt:2: filter "Open": ` + no_column)
+}
+
+test "the position of a mistake in a condition counts the unseen characters" with scenarios {
+  expect run_on(Files { log: fee_log, filters: "Nine: fee\u{200b} == 9\n" })
+    == refused(1, `filters.txt:1: filter "Nine": expected one = and not two at byte 8`)
+}
+
+test "a cell of the wrong kind is refused, even if the answer doesn't need it" with scenarios {
+  log = fee_log + "b,waived,simple,2026-03-02,,\n"
+  expect run_on(Files { log, filters: "All: true\nNever: false and fee > 10\n" }) == refused(
+    1,
+    `filters.txt:2: filter "Never": fee is "waived" on line 3 of the log, which isn't a number`,
+  )
+}
+
+test "a mistake in the log comes before a filter that can't mean what it says" with scenarios {
+  log = fee_log + "b,,simple,2019-03-04,2019-03-08,2019-03-07..2019-03-06\n"
+  expect run_on(Files { log, filters: "Quoted: \"fee\" = 9\nSlip: track = 'Simple'\n" })
+    == refused(1, "log.csv:3: the tolled period 2019-03-07..2019-03-06 ends before it starts")
 }

@@ -84,6 +84,37 @@ test "the next fiscal year starts with that backlog" with scenarios {
   expect run_on(files, "--year 2026 --last-month 9 --limit 20") == printed("limit_fiscal_2026")
 }
 
+test "a fiscal year may end on a leap day, and its log have CR LF inside a cell" with scenarios {
+  log = """
+    note,track,received,closed,tolled
+    "two
+    lines, quoted",simple,2024-02-28,2024-02-29,
+    ,simple,2023-03-01,2023-03-01,
+    ,simple,2023-03-01,2023-03-01,
+    ,simple,2023-03-01,2023-03-01,
+    ,simple,2023-03-01,2023-03-01,
+    ,simple,2023-03-01,2023-03-01,
+    ,simple,2023-03-01,2023-03-01,
+    ,simple,2023-03-01,2023-03-01,
+    ,complex,2023-06-05,2023-06-05,
+    ,complex,2023-06-05,2023-06-06,
+    ,complex,2023-06-05,2023-06-07,
+    ,complex,2023-06-05,2023-06-08,
+    ,complex,2023-06-05,2023-06-09,
+    ,complex,2023-06-05,2023-06-12,
+    ,complex,2023-06-05,2023-06-13,
+    ,complex,2023-06-05,2023-06-14,
+    ,complex,2023-06-05,2023-06-15,
+    ,complex,2023-06-05,2023-06-16,
+    ,complex,2023-06-05,2023-06-30,
+    ,expedited,2024-02-20,2024-03-01,
+    ,simple,2023-02-27,2023-02-28,
+    ,simple,2024-03-01,,
+    """
+  files = Files { log: (log + "\n").replace("\n", "\r\n"), holidays: "2023-06-19\n2024-01-01\n" }
+  expect run_on(files, "--year 2024 --last-month 2 --limit 5") == printed("leap_february")
+}
+
 test "ten of the longest overdue are listed, and ties go by date and then by line" with scenarios {
   log = """
     track,received,closed,tolled
