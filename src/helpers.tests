@@ -1,5 +1,6 @@
 import time
 import ./calendar { Day, Period }
+import ./input { Mistake }
 
 pub fn day(date: Str) -> Day {
   (time.Date.parse(date) else panic("not a date")).day_number()
@@ -8,6 +9,12 @@ pub fn day(date: Str) -> Day {
 pub fn period(first: Str, last: Str) -> Period { Period { first: day(first), last: day(last) } }
 
 pub fn year_2026() -> Period { period("2026-01-01", "2026-12-31") }
+
+// Returns the mistake that the reader finds in the text, as LINE: MESSAGE.
+pub fn mistake_in<T: Owned>(text: Str, reader: fn(Str) -> T fails Mistake) -> Text? {
+  _ = reader(text) catch mistake { return "{mistake.line}: {mistake.message}" }
+  none
+}
 
 pub const no_column =
   "no column is named in one of its comparisons. A column's name goes in backticks, not in quotes"

@@ -1,4 +1,4 @@
-import ./helpers { day, spaces, unseen, year_2026 }
+import ./helpers { day, mistake_in, spaces, unseen, year_2026 }
 import ./input { Mistake }
 
 test "names, comments and blank lines are passed over" {
@@ -40,9 +40,10 @@ test "a name may have a year or the holiday's own day, but no other number" {
   }
 }
 
-// Returns the holidays, or else the mistake.
-fn reading_of(text: Str) -> Text {
-  "{parse(text)}" catch mistake { mistake.message }
+fn expect_same_reading(text: Str, plain: Str) {
+  mistake = mistake_in(plain, parse)
+  expect mistake_in(text, parse) == mistake
+  if mistake is none { expect parse(text) == parse(plain) }
 }
 
 test "a line is read the same whatever kinds of space it has" {
@@ -57,9 +58,9 @@ test "a line is read the same whatever kinds of space it has" {
 
   kinds = spaces + unseen
   for first in kinds.chars {
-    expect reading_of(line.replace(" ", "{first}")) == reading_of(line)
+    expect_same_reading(line.replace(" ", "{first}"), line)
     for second in kinds.chars {
-      expect reading_of(line.replace(" ", "{first}{second}")) == reading_of(line)
+      expect_same_reading(line.replace(" ", "{first}{second}"), line)
     }
   }
 }

@@ -1,11 +1,6 @@
-import ./helpers { day, period }
+import ./helpers { day, mistake_in, period }
 
 const header = "received,closed,track,tolled\n"
-
-fn mistake_in(text: Str, extensions: Str? = none) -> Text {
-  _ = parse(text, extensions) catch mistake { return "{mistake.line}: {mistake.message}" }
-  "no mistake"
-}
 
 test "columns come in any order, and the others are kept for the filters" {
   log = parse(
@@ -30,14 +25,14 @@ test "a request may have several tolled periods, and one may be open" {
 test "a toll needs just one of its request's days, in any year" {
   request = header + "2019-03-04,2019-03-08,simple,2019-03-05..2019-03-06;"
   for toll in ["2018-01-01..2019-03-04", "2019-03-08..2020-01-01", "2019-03-08..", "2018-01-01.."] {
-    expect mistake_in(request + toll) == "no mistake"
+    expect mistake_in(request + toll, parse) is none
   }
 
-  expect mistake_in(request + "2019-03-01..2019-03-03")
+  expect mistake_in(request + "2019-03-01..2019-03-03", parse)
     == "2: the tolled period 2019-03-01..2019-03-03 ends before the request is received"
-  expect mistake_in(request + "2019-03-09..")
+  expect mistake_in(request + "2019-03-09..", parse)
     == "2: the tolled period 2019-03-09.. starts after the request is closed"
-  expect mistake_in(header + "2019-03-04,,simple,2099-01-01..") == "no mistake"
+  expect mistake_in(header + "2019-03-04,,simple,2099-01-01..", parse) is none
 }
 
 test "any kind of space is dropped from around a name, a cell or a toll's dates" {
@@ -59,8 +54,8 @@ test "no other character is dropped, even if it can't be seen" {
 
 test "a log may have no requests, but it needs its columns" {
   expect parse(header).rows.is_empty()
-  expect mistake_in("") == `1: there's no column named "received"`
-  expect mistake_in("received,closed,track\n") == `1: there's no column named "tolled"`
+  expect mistake_in("", parse) == `1: there's no column named "received"`
+  expect mistake_in("received,closed,track\n", parse) == `1: there's no column named "tolled"`
 }
 
 test "a bad row is refused with its line" {
@@ -80,7 +75,7 @@ test "a bad row is refused with its line" {
     ),
     ("2026-01-05,,simple,\"", "a quote isn't closed"),
   ] {
-    expect mistake_in(header + row) == "2: {message}"
+    expect mistake_in(header + row, parse) == "2: {message}"
   }
 }
 
@@ -94,7 +89,7 @@ test "of several mistakes in a row, the dates come first, then the track and the
       "the tolled period 2026-01-01..2026-01-02 ends before the request is received",
     ),
   ] {
-    expect mistake_in("extra,{header}ten,{row}", "extra") == "2: {message}"
+    expect mistake_in("extra,{header}ten,{row}", text => parse(text, "extra")) == "2: {message}"
   }
 }
 
@@ -110,14 +105,14 @@ test "an extension is blank, or plain digits from 0 to 9999" {
 
 test "any other extension is refused with its line, but only if its column is asked for" {
   cell = each("ten", "10000", "-1", "-0", "+1", "1.0", "1e1", "1 0", "99999999999999999999")
-  expect mistake_in(log_with_extension(cell), "extra days")
+  expect mistake_in(log_with_extension(cell), text => parse(text, "extra days"))
     == "2: extra days is \"{cell}\", which isn't a number of days from 0 to 9999"
-  expect mistake_in(log_with_extension(cell)) == "no mistake"
+  expect mistake_in(log_with_extension(cell), parse) is none
 }
 
 test "a missing column of extensions is refused on the header's line, even if there are no rows" {
   column = each("days", "Extra", "")
-  expect mistake_in("\n\nreceived,closed,track,tolled,extra,\n", column)
+  expect mistake_in("\n\nreceived,closed,track,tolled,extra,\n", text => parse(text, column))
     == "3: there's no column named \"{column}\""
 }
 
@@ -139,7 +134,7 @@ table Receipt | date: Str {
   late        | "2026-03-04"
 }
 
-fn first_repeat(rows: [(Id, Receipt)]) -> Text {
+fn first_repeat(rows: [(Id, Receipt)]) -> Text? {
   for later, (id, receipt) in rows {
     for earlier, (other_id, other_receipt) in rows[..later] {
       if id.compared != "" and id.compared == other_id.compared and receipt == other_receipt {
@@ -148,7 +143,7 @@ fn first_repeat(rows: [(Id, Receipt)]) -> Text {
     }
   }
 
-  "no mistake"
+  none
 }
 
 test "a log is refused at the first row that repeats an id and its date" (
@@ -156,10 +151,11 @@ test "a log is refused at the first row that repeats an id and its date" (
 ) {
   body = rows.map(((id, receipt)) => "{receipt.date},,simple,,{id.cell}\n").join("")
   for heading in [" id", "ID", "Id", "iD\u{200b}"] {
-    expect mistake_in("received,closed,track,tolled,{heading}\n" + body) == first_repeat(rows)
+    expect mistake_in("received,closed,track,tolled,{heading}\n" + body, parse)
+      == first_repeat(rows)
   }
 
-  expect mistake_in("received,closed,track,tolled,Request ID\n" + body) == "no mistake"
+  expect mistake_in("received,closed,track,tolled,Request ID\n" + body, parse) is none
 }
 
 // Of the columns that have a rank, the first with the lowest one holds the ids.
@@ -185,7 +181,7 @@ test "one column holds the ids, for repeats and for naming a request" (drawn: Li
   // The second row has the same cell as the first in just one of those columns.
   for shared in headings {
     second = headings.map(it => if it == shared { "{it.name}," } else { "other," }).join("")
-    is_refused = mistake_in(start + second + "2026-01-05,,simple,") != "no mistake"
+    is_refused = mistake_in(start + second + "2026-01-05,,simple,", parse) is not none
     expect is_refused == (chosen == shared)
   }
 }

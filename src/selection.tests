@@ -1,5 +1,6 @@
 import ./filter_model { Condition, Entry }
 import ./helpers { no_column, unseen }
+import ./input { Mistake }
 import ./saved_filters
 
 const log_text = """
@@ -10,11 +11,28 @@ const log_text = """
   d,,Yes,100,25,,2026-04-20,2026-04-01,,expedited,
   """
 
+// Reads the condition as the command does, and returns the positions of the rows that it selects.
+fn select_by(condition: Str, log: RequestLog) -> List<Size> {
+  select(saved_filters.parse("A: {condition}")[0].condition, log)
+}
+
 // Returns the ids of the requests that the filter selects, or why it can't be used.
 fn selected_by(filter: Str) -> Text {
   log = request_log.parse(log_text)
-  positions = select(filters.parse(filter), log) catch Unusable(e) { return e.message }
+  positions = select_by(filter, log) catch Unusable(e) { return e.message }
   positions.map(at => log.rows[at].cells[0]).join("")
+}
+
+// Returns the message, whether it comes from reading the filter or from applying it.
+fn refusal_of(condition: Str, log: RequestLog) -> Text? {
+  _ = select_by(condition, log) catch e {
+    return match e {
+      Mistake(mistake) => copy mistake.message.trim_prefix(`filter "A": `)
+      Unusable(unusable) => unusable.message
+    }
+  }
+
+  none
 }
 
 test "the spec's filter" {
@@ -45,8 +63,8 @@ test "a no-break space around a cell doesn't hide its request from a filter" {
     "component,received,closed,track,tolled\n"
       + "licensing\u{a0},2026-01-05,,simple,\n\u{a0},2026-01-05,,simple,\n"
   )
-  expect select(filters.parse("component = 'licensing'"), log) == [0]
-  expect select(filters.parse("component = null"), log) == [1]
+  expect select_by("component = 'licensing'", log) == [0]
+  expect select_by("component = null", log) == [1]
 }
 
 test "an unseen character stays in the middle of a cell or a name, and in quoted text" {
@@ -86,8 +104,8 @@ test "two columns are equal or not by each row's own cells" {
   unequal: List<Str> = ["9,10", "yes,no", "1,yes", "n/a,N/A", "9,n/a", "0,", ",no", ","]
   rows = (equal + unequal).map(cells => "{cells},2026-01-05,,simple,\n")
   log = request_log.parse("fee,paid,received,closed,track,tolled\n" + rows.join(""))
-  expect select(filters.parse("fee = paid"), log) == [0, 1, 2, 3, 4, 5]
-  expect select(filters.parse("paid != fee"), log) == [6, 7, 8, 9, 10, 11, 12, 13]
+  expect select_by("fee = paid", log) == [0, 1, 2, 3, 4, 5]
+  expect select_by("paid != fee", log) == [6, 7, 8, 9, 10, 11, 12, 13]
 }
 
 test "a column that's tested for equality with received or closed has to hold dates" {
@@ -168,16 +186,6 @@ test "a filter is accepted once its message's advice is followed" {
   }
 }
 
-// Returns the message, whether it comes from reading the filter or from applying it.
-fn refusal_of(condition: Str, log: RequestLog) -> Text? {
-  saved = saved_filters.parse("A: {condition}") catch e {
-    return copy e.message.trim_prefix(`filter "A": `)
-  }
-
-  _ = select(saved[0].condition, log) catch Unusable(e) { return e.message }
-  none
-}
-
 // Each comparison comes with the columns and values in it.
 fn comparisons_among(operands: [Text], values: [Text]) -> List<(Text, List<Text>)> {
   var found = List<(Text, List<Text>)>()
@@ -243,17 +251,12 @@ test "a filter may be nested as deeply as it can be parsed" {
   expect selected_by("(false or true and ".repeat(99) + "fee in (9, 100)" + ")".repeat(99)) == "ad"
 }
 
-// Returns the filter's text too, so that a failure shows it.
-fn answer_to(condition: Condition, log: RequestLog) -> (Text, List<Int>?) {
-  source = condition.source()
-  positions = select(filters.parse(source), log) catch Unusable(_) { return (source, none) }
-  (source, positions.map(at => Int(at)))
-}
-
 fn expect_model_answers(conditions: [Condition], entries: [Entry]) {
   log = request_log.parse(filter_model.log_text(entries))
   for condition in conditions {
-    expect answer_to(condition, log) == (condition.source(), condition.selects(entries))
+    source = condition.source()
+    selected: List<Int>? = select_by(source, log).map(at => Int(at)) catch Unusable(_) { none }
+    expect (source, selected) == (source, condition.selects(entries))
   }
 }
 
@@ -287,10 +290,9 @@ test "a row gets the same answer by itself as among any others" (
   entries = filter_model.varied_entries() + others
   log = request_log.parse(filter_model.log_text(entries))
   for source in [drawn.mended(entries).source(), "note = remark", "fee != note", "fee < paid"] {
-    filter = filters.parse(source)
-    selected = select(filter, log)
+    selected = select_by(source, log)
     for at, row in log.rows {
-      alone = select(filter, RequestLog { columns: log.columns, rows: [row] })
+      alone = select_by(source, RequestLog { columns: log.columns, rows: [row] })
       expect (source, alone.has(0)) == (source, selected.has(at))
     }
   }
