@@ -3,22 +3,14 @@
 // A CSV file has no types, so each comparison says how to read its cells: `fee > 25` reads the
 // column as numbers, and `code = '007'` as text. Every cell is read before any row is tested, so
 // that a mistake can't hide behind an `and` or an `or` that's already decided.
-import decimal
 import filters { Comparison, Filter, Name, Operand, Value }
-import time
 import ./input { trim }
+import ./kinds { Kind, is_date_column, kind_beside, kind_of, read_cell, required_kind }
 import ./processing { Track }
 import ./request_log { RequestLog }
 
 // Why a filter can't be applied to this log.
 pub data Unusable { message: Text }
-
-table Kind | description: Str {
-  date     | "a date (YYYY-MM-DD)"
-  number   | "a number"
-  flag     | "yes, no, true or false"
-  text     | "text"
-}
 
 // For every row, either its cell's value or its answer to an `in` or to `=` between two columns.
 type Column = cells(List<Value>) | answers(List<Bool>)
@@ -163,7 +155,7 @@ fn look_up_cells(name: Name, values: [Value], log: RequestLog) -> List<Bool> {
   column = find_column(name, log)
   for value in values { check_for_slip(name.text, :equal, value) }
   var is_listed = List.filled(log.rows.size, false)
-  var by_kind = values.group_by(value => kind_to_compare(:field(name), :equal, :value(value), log))
+  var by_kind = values.group_by(value => kind_beside(name.text, :equal, value))
   for kind, edit choices in by_kind {
     for choice in choices { check_kind(choice, kind) }
     choices.sort_with((a, b) => holds(a, :less, b))
@@ -229,19 +221,14 @@ fn find_column(name: Name, log: RequestLog) -> Size {
 }
 
 fn kind_to_compare(left: Operand, comparison: Comparison, right: Operand, log: RequestLog) -> Kind {
-  if comparison is :contains | :starts_with | :like { return :text }
-
-  // As text, `received > '3/1/2026'` would have an answer, but the wrong one.
-  if left is :field(name) and is_date_column(name.text) { return :date }
-  if right is :field(name) and is_date_column(name.text) { return :date }
-
   match (left, right) {
-    (:value(value), _) | (_, :value(value)) => kind_of(value)
-    (:field(a), :field(b)) => kind_to_order(find_column(a, log), find_column(b, log), log)
+    (:field(name), :value(value)) | (:value(value), :field(name)) =>
+      kind_beside(name.text, comparison, value)
+    (:value(value), :value(_)) => required_kind(comparison, []) else kind_of(value)
+    (:field(a), :field(b)) => required_kind(comparison, [a.text, b.text])
+      else kind_to_order(find_column(a, log), find_column(b, log), log)
   }
 }
-
-fn is_date_column(column: Str) -> Bool { column is "received" | "closed" }
 
 // Where two columns are put in order, only their cells can say what they hold.
 fn kind_to_order(a: Size, b: Size, log: RequestLog) -> Kind {
@@ -256,15 +243,6 @@ fn kind_to_order(a: Size, b: Size, log: RequestLog) -> Kind {
   if has_date { :date } else { :number }
 }
 
-fn kind_of(value: Value) -> Kind {
-  match value {
-    :date(_) | :time(_) => :date
-    :int(_) | :float(_) | :decimal(_) => :number
-    :bool(_) => :flag
-    :text(_) | :null => :text
-  }
-}
-
 fn read_column(column: Size, kind: Kind, log: RequestLog) -> List<Value> {
   log.rows.map(row => {
     cell = row.cells[column]
@@ -275,19 +253,3 @@ fn read_column(column: Size, kind: Kind, log: RequestLog) -> List<Value> {
 }
 
 fn fits(cell: Str, kind: Kind) -> Bool { read_cell(cell, kind) is not none }
-
-fn read_cell(cell: Str, kind: Kind) -> Value? {
-  if cell.is_empty() { return Value.null }
-  match kind {
-    :date => Value.date(try time.Date.parse(cell))
-    :number => Value.decimal(try decimal.Unbounded.read(cell))
-    :flag => Value.bool(try read_flag(cell.lower_ascii()))
-    :text => Value.text(cell)
-  }
-}
-
-table read_flag(cell: Str) -> Bool? {
-  "yes" or "true" => true
-  "no" or "false" => false
-  else            => none
-}
