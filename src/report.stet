@@ -2,6 +2,7 @@
 import ./calendar { Calendar, Period }
 import ./limits { Limits }
 import ./processing { Outcome, Request, Status, Track, are_outcomes_of }
+import ./refusals { Refusal }
 import ./request_log { RequestLog, Row, requests_at }
 import ./saved_filters { SavedFilter }
 import ./selection
@@ -133,7 +134,7 @@ pub fn build(
         and section.judges(offered, selected, limits, year, calendar)
     }
 
-    selected = selection.select(filter.condition, year_log) catch selection.Unusable(e) {
+    selected = selection.select(filter.condition, year_log) catch Refusal(e) {
       fail saved_filters.mistake(filter.line, filter.name, e.message)
     }
 

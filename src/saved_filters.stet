@@ -3,7 +3,7 @@ import filters { Filter }
 import scan
 import unicode
 import ./input { Line, Mistake, is_unseen, trim }
-import ./selection { Unusable }
+import ./refusals { Refusal }
 
 pub data SavedFilter { name: Text, line: Int, condition: Filter }
 
@@ -46,7 +46,7 @@ fn parse_line(line: Line) -> SavedFilter {
     fail Mistake { line: line.number, message: "the filter has no name" }
   }
 
-  condition = parse_condition(with_spaces_for_unseen(trim(source))) catch Unusable(e) {
+  condition = parse_condition(with_spaces_for_unseen(trim(source))) catch Refusal(e) {
     fail mistake(line.number, name, e.message)
   }
 
@@ -56,8 +56,8 @@ fn parse_line(line: Line) -> SavedFilter {
 fn parse_condition(source: Str) -> Filter {
   filters.parse(source) catch e {
     // The parser would only say to move the null in `null = "closed"`, which lacks a column too.
-    if with_text_for_null(source) is some(filter) { selection.check_for_columns(filter) }
-    fail Unusable { message: e.public_message() }
+    if with_text_for_null(source) is some(filter) { refusals.check_names_a_column(filter) }
+    fail Refusal { message: e.public_message() }
   }
 }
 

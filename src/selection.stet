@@ -4,13 +4,9 @@
 // column as numbers, and `code = '007'` as text. Every cell is read before any row is tested, so
 // that a mistake can't hide behind an `and` or an `or` that's already decided.
 import filters { Comparison, Filter, Name, Operand, Value }
-import ./input { trim }
 import ./kinds { Kind, is_date_column, kind_beside, kind_of, read_cell, required_kind }
-import ./processing { Track }
+import ./refusals { Refusal, find_column }
 import ./request_log { RequestLog }
-
-// Why a filter can't be applied to this log.
-pub data Unusable { message: Text }
 
 // For every row, either its cell's value or its answer to an `in` or to `=` between two columns.
 type Column = cells(List<Value>) | answers(List<Bool>)
@@ -53,7 +49,7 @@ pub fn select(filter: Filter, log: RequestLog) -> List<Size> {
     invariant every earlier in selected { earlier < at }
 
     passes = bound.passes(at)
-      else fail Unusable { message: "it can't be decided for line {log.rows[at].line} of the log" }
+      else fail Refusal { message: "it can't be decided for line {log.rows[at].line} of the log" }
     if passes { selected.push(at) }
   }
 
@@ -61,7 +57,7 @@ pub fn select(filter: Filter, log: RequestLog) -> List<Size> {
 }
 
 fn BoundFilter.new(filter: Filter, log: RequestLog) -> BoundFilter {
-  check_for_columns(filter)
+  refusals.check_names_a_column(filter)
   var columns = Columns()
   bound = bind(filter, log, edit columns)
   BoundFilter { filter: bound, columns }
@@ -72,29 +68,9 @@ fn BoundFilter.passes(self, at: Size) -> Bool? {
   @filter.evaluate(name => (try @columns.get(name.text)).value(at), (_, _) => none)
 }
 
-// Refuses a comparison that has quoted text or null, and no column. In `"Case Type" = 'appeal'`
-// both sides are text, so every row would get the same answer.
-pub fn check_for_columns(filter: Filter) {
-  if lacks_column(filter) {
-    fail Unusable {
-      message: "no column is named in one of its comparisons. A column's name goes in backticks, not in quotes",
-    }
-  }
-}
-
-fn lacks_column(filter: Filter) -> Bool {
-  match filter {
-    :all_of(parts) | :any_of(parts) | :none_of(parts) => parts.any(part => lacks_column(part))
-    :exists(_, part) => lacks_column(part)
-    :is_null(operand) => operand is :value(_)
-    :compare(:value(left), _, :value(right)) => left is :text(_) or right is :text(_)
-    :one_of(:value(left), values) => left is :text(_) or values.any(value => value is :text(_))
-    :compare(_, _, _) | :one_of(:field(_), _) => false
-  }
-}
-
 // Reads the columns that the filter needs, and returns the filter with their keys as its names.
 fn bind(filter: Filter, log: RequestLog, edit columns: Columns) -> Filter {
+  refusals.check_part(filter, log.columns)
   match filter {
     :all_of(parts) => :all_of(parts.map(part => bind(part, log, edit columns)))
     :any_of(parts) => :any_of(parts.map(part => bind(part, log, edit columns)))
@@ -102,7 +78,7 @@ fn bind(filter: Filter, log: RequestLog, edit columns: Columns) -> Filter {
     :is_null(operand) => :is_null(bind_operand(operand, :text, log, edit columns))
     :compare(:field(a), :equal, :field(b))
         if not is_date_column(a.text) and not is_date_column(b.text) => {
-      (left, right) = (find_column(a, log), find_column(b, log))
+      (left, right) = (find_column(a, log.columns), find_column(b, log.columns))
       key = "equal {left} {right}"
       if not columns.has(key) {
         columns[key] = :answers(log.rows.map(row => are_equal(row.cells[left], row.cells[right])))
@@ -111,10 +87,6 @@ fn bind(filter: Filter, log: RequestLog, edit columns: Columns) -> Filter {
       filters.compare(key, :equal, :bool(true))
     }
     :compare(left, comparison, right) => {
-      if (left, right) is (:field(name), :value(value)) | (:value(value), :field(name)) {
-        check_for_slip(log.columns[find_column(name, log)], comparison, value)
-      }
-
       kind = kind_to_compare(left, comparison, right, log)
       bound_left = bind_operand(left, kind, log, edit columns)
       :compare(bound_left, comparison, bind_operand(right, kind, log, edit columns))
@@ -128,20 +100,15 @@ fn bind(filter: Filter, log: RequestLog, edit columns: Columns) -> Filter {
       choices = values.map(value => Filter.compare(constant, :equal, :value(value)))
       bind(:any_of(choices), log, edit columns)
     }
-    :exists(name, _) => fail Unusable {
-      message: "the log has no related rows such as \"{name.text}\"",
-    }
+    :exists(_, _) => panic("related rows were refused")
   }
 }
 
 fn bind_operand(operand: Operand, kind: Kind, log: RequestLog, edit columns: Columns) -> Operand {
   match operand {
-    :value(value) => {
-      check_kind(value, kind)
-      operand
-    }
+    :value(_) => operand
     :field(name) => {
-      column = find_column(name, log)
+      column = find_column(name, log.columns)
       key = "{kind.name} {column}"
       if not columns.has(key) { columns[key] = :cells(read_column(column, kind, log)) }
       :field(Name { text: key })
@@ -152,12 +119,10 @@ fn bind_operand(operand: Operand, kind: Kind, log: RequestLog, edit columns: Col
 // Returns whether each row's cell equals one of the values. A list may hold thousands of ids, so
 // it's sorted and searched, and not compared with each cell in full.
 fn look_up_cells(name: Name, values: [Value], log: RequestLog) -> List<Bool> {
-  column = find_column(name, log)
-  for value in values { check_for_slip(name.text, :equal, value) }
+  column = find_column(name, log.columns)
   var is_listed = List.filled(log.rows.size, false)
   var by_kind = values.group_by(value => kind_beside(name.text, :equal, value))
   for kind, edit choices in by_kind {
-    for choice in choices { check_kind(choice, kind) }
     choices.sort_with((a, b) => holds(a, :less, b))
     for at, cell in read_column(column, kind, log) {
       nearest = choices.get(choices.partition_point(choice => holds(choice, :less, cell)))
@@ -183,50 +148,13 @@ fn holds(left: Value, comparison: Comparison, right: Value) -> Bool {
     else panic("values of one kind can be compared")
 }
 
-// Refuses text that would give the comparison an answer, but not the one that was meant.
-fn check_for_slip(column: Str, comparison: Comparison, value: Value) {
-  :text(text) = value else return
-  message = match comparison {
-    :equal if column == "track" and Track.from_name(text) is none =>
-      "track is compared with \"{text}\", which isn't simple, complex or expedited"
-    :equal if text.is_empty() =>
-      "{column} is compared with '', which no cell equals. For a blank cell, write null"
-    :less | :at_most | :greater | :at_least if is_number(text) => if is_date_column(column) {
-      "{column} is compared with \"{text}\". Write a whole date, as YYYY-MM-DD with no quotes"
-    } else {
-      "{column} would be compared with \"{text}\" as text. To compare numbers, drop the quotes"
-    }
-    else => return
-  }
-
-  fail Unusable { message }
-}
-
-// True if a cell with this text, which would be trimmed, could be read as a number.
-fn is_number(text: Str) -> Bool { read_cell(trim(text), :number) is some(:decimal(_)) }
-
-fn check_kind(value: Value, kind: Kind) {
-  if kind_of(value) != kind {
-    fail Unusable { message: "it has {kind_of(value).description} in place of {kind.description}" }
-  }
-}
-
-fn find_column(name: Name, log: RequestLog) -> Size {
-  if name.levels_up > 0 {
-    fail Unusable { message: "a column's name can't begin with ^" }
-  }
-
-  log.columns.find(name.text)
-    else fail Unusable { message: "the log has no column named \"{name.text}\"" }
-}
-
 fn kind_to_compare(left: Operand, comparison: Comparison, right: Operand, log: RequestLog) -> Kind {
   match (left, right) {
     (:field(name), :value(value)) | (:value(value), :field(name)) =>
       kind_beside(name.text, comparison, value)
     (:value(value), :value(_)) => required_kind(comparison, []) else kind_of(value)
     (:field(a), :field(b)) => required_kind(comparison, [a.text, b.text])
-      else kind_to_order(find_column(a, log), find_column(b, log), log)
+      else kind_to_order(find_column(a, log.columns), find_column(b, log.columns), log)
   }
 }
 
@@ -246,7 +174,7 @@ fn kind_to_order(a: Size, b: Size, log: RequestLog) -> Kind {
 fn read_column(column: Size, kind: Kind, log: RequestLog) -> List<Value> {
   log.rows.map(row => {
     cell = row.cells[column]
-    read_cell(cell, kind) else fail Unusable {
+    read_cell(cell, kind) else fail Refusal {
       message: "{log.columns[column]} is \"{cell}\" on line {row.line} of the log, which isn't {kind.description}",
     }
   })
