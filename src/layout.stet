@@ -4,7 +4,7 @@ import time
 import unicode
 import ./processing { Status }
 import ./report { Group, Report, Section }
-import ./timeliness { Overdue, Tally, Timeliness }
+import ./timeliness_figures { Overdue, Tally, Timeliness }
 
 const alignments: [unicode.Align; 7] = [:left, :right, :right, :right, :right, :right, :right]
 const figures: List<Text> = ["Count", "Median", "Average", "Lowest", "Highest", "90th pct"]

@@ -7,7 +7,8 @@ import ./request_log { RequestLog, Row, requests_at }
 import ./saved_filters { SavedFilter }
 import ./selection
 import ./statistics { Days, Summary }
-import ./timeliness { Timeliness }
+import ./timeliness
+import ./timeliness_figures { Timeliness }
 import ./timeliness_rules { Terms }
 
 // `summary` is none if the group has no requests.

@@ -1,35 +1,13 @@
-// Judges the requests that a filter selects against their legal time limits.
+// Judges the requests that a filter selects against their legal time limits. The rules that this is
+// proved to follow are in timeliness_rules.stet.
 import ./calendar { Calendar, Day, Period }
 import ./limits { Limits }
 import ./processing { Outcome, Request, Status, Track, are_outcomes_of }
 import ./request_log { RequestLog, requests_at }
-import ./statistics { Tenths }
+import ./timeliness_figures { Overdue, Tally, Timeliness }
 import ./timeliness_rules { Terms, is_in_row }
 
 const max_listed = 10
-
-// The counts for one track, or for all tracks if `track` is none.
-pub data Tally {
-  track: Track?,
-  closed_on_time: Size,
-  closed_late: Size,
-  at_start: Size,
-  fell_overdue: Size,
-  at_end: Size,
-}
-
-// A request that's in the backlog at the year's end. `position` is its place among the year's rows.
-pub data Overdue {
-  position: Size,
-  id: Text?,
-  line: Int,
-  track: Track,
-  received: Day,
-  since: Day,
-  days_over: Int,
-}
-
-pub data Timeliness { limits: Limits, tallies: List<Tally>, longest: List<Overdue> }
 
 // How a request stands at its closing or the year's end. `days_over` is 0 or less if it's in time.
 data Standing {
@@ -189,22 +167,6 @@ fn overdue_of(log: RequestLog, standing: Standing, year: Period, calendar: Calen
     since: row.request.day_past(standing.limit, year.last, calendar),
     days_over: standing.days_over,
   }
-}
-
-// Returns none if no request was closed.
-pub fn Tally.percent_on_time(self) -> Tenths? {
-  spec total = @closed_on_time + @closed_late
-  claim (result is none) == (total == 0)
-  claim if result is some(percent) {
-    percent.units * total <= 1000 * @closed_on_time < (percent.units + 1) * total
-  }
-
-  // One late request among millions still shows.
-  claim if result is some(percent) { (percent.units == 1000) == (@closed_late == 0) }
-
-  closed = @closed_on_time + @closed_late
-  if closed == 0 { return none }
-  Tenths.units(1000 * @closed_on_time / closed)
 }
 
 // What's counted of the standings is true of the requests that they came from.

@@ -4,7 +4,7 @@ import ./calendar { Calendar, Period }
 import ./limits { Limits }
 import ./processing { Request, Track }
 import ./request_log { RequestLog, requests_at }
-import ./timeliness { Overdue, Tally, Timeliness }
+import ./timeliness_figures { Overdue, Tally, Timeliness }
 
 // All that a request is judged by.
 pub spec data Terms { limits: Limits, year: Period, calendar: Calendar }
