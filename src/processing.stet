@@ -59,7 +59,7 @@ pub spec fn Request.was_open_in_each_toll(self) -> Bool {
   }
 }
 
-spec fn is_processing_day(calendar: Calendar, tolled: [Period], day: Int) -> Bool {
+pub spec fn is_processing_day(calendar: Calendar, tolled: [Period], day: Int) -> Bool {
   calendar.is_business_day(day) and every period in tolled { not period.covers(day) }
 }
 
@@ -91,21 +91,8 @@ pub spec fn are_outcomes_of(
 }
 
 // The request's count when the day ends. It stops at the closing.
-spec fn Request.count_on(self, day: Int, calendar: Calendar) -> Int {
+pub spec fn Request.count_on(self, day: Int, calendar: Calendar) -> Int {
   days_taken(calendar, @tolled, calendar.receipt_of(@received), min(@closed else day, day))
-}
-
-pub spec fn Request.falls_overdue_on(self, day: Int, limit: Int, calendar: Calendar) -> Bool {
-  @count_on(day - 1, calendar) <= limit < @count_on(day, calendar)
-}
-
-pub spec fn Request.falls_overdue_in(self, year: Period, limit: Int, calendar: Calendar) -> Bool {
-  any day in year.first..year.last + 1 { @falls_overdue_on(day, limit, calendar) }
-}
-
-// True if the request is overdue and still pending when the day ends.
-pub spec fn Request.is_in_backlog(self, day: Int, limit: Int, calendar: Calendar) -> Bool {
-  @count_on(day, calendar) > limit and not (@closed is some(closing) and closing <= day)
 }
 
 // Returns the days from the date received through the closing or the year's end, or none if the
@@ -141,26 +128,6 @@ pub fn Request.days_through(self, day: Day, calendar: Calendar) -> Int {
   claim result == days_taken(calendar, @tolled, calendar.receipt_of(@received), day)
 
   processing_days(calendar, @tolled, calendar.receipt_by(@received, day), day)
-}
-
-// Returns the processing day that takes the request's count past `limit`, which has to have
-// happened by `end`. That may be thousands of years away, so this searches.
-pub fn Request.day_past(self, limit: Size, end: Day, calendar: Calendar) -> Day {
-  proved require @received <= end and @is_in_backlog(end, limit, calendar)
-  claim @falls_overdue_on(result, limit, calendar)
-
-  // Nobody falls overdue on a weekend, on a holiday or while the clock is stopped.
-  claim @received < result <= end and is_processing_day(calendar, @tolled, result)
-
-  var within: Day = @received, past: Day = end
-  while past - within > 1 {
-    invariant @count_on(within, calendar) <= limit < @count_on(past, calendar)
-
-    middle: Day = within + (past - within) / 2
-    if @days_through(middle, calendar) > limit { past = middle } else { within = middle }
-  }
-
-  past
 }
 
 // Counts the business days after `received`, through `end`, that no period tolls. It adds up the
@@ -210,34 +177,6 @@ proof fn gap_then_toll(
 
   if start < toll_end {
     gap_then_toll(calendar, tolled, received, start, min(gap_end, toll_end - 1), toll_end - 1)
-  }
-}
-
-// Nothing undoes being overdue, so a request falls overdue once, and only a closing ends its stay
-// in the backlog.
-pub proof fn count_never_falls(request: Request, earlier: Int, later: Int, calendar: Calendar) {
-  require earlier <= later
-  decreases later - earlier
-  claim request.count_on(earlier, calendar) <= request.count_on(later, calendar)
-
-  if earlier < later { count_never_falls(request, earlier, later - 1, calendar) }
-}
-
-// So the counts at the two ends of a span tell whether a request fell overdue in it.
-pub proof fn falls_overdue_between(
-  request: Request,
-  start: Int,
-  end: Int,
-  limit: Int,
-  calendar: Calendar,
-) {
-  require start <= end
-  decreases end - start
-  claim (request.count_on(start, calendar) <= limit < request.count_on(end, calendar))
-    == any day in start + 1..end + 1 { request.falls_overdue_on(day, limit, calendar) }
-
-  if start < end {
-    falls_overdue_between(request, start, end - 1, limit, calendar)
   }
 }
 

@@ -50,19 +50,6 @@ test "tolling outside a request's dates takes nothing more away" {
   expect days_with([period("0000-01-01", "9999-12-31")]) == 0
 }
 
-test "the count passes a limit on a processing day, and not on a day that's left out" {
-  request = Request {
-    track: :simple,
-    received: day("2026-01-14"),
-    closed: none,
-    tolled: [period("2026-01-21", "2026-01-22"), period("2026-01-26", "9999-12-31")],
-  }
-
-  calendar = Calendar.new([day("2026-01-19")])
-  (limit, date) = each((1, "2026-01-16"), (2, "2026-01-20"), (3, "2026-01-23"))
-  expect request.day_past(limit, day(each(date, "9999-12-31")), calendar) == day(date)
-}
-
 // Returns the days of a request that arrives on a Saturday, without and with deferred receipt.
 fn days_from_saturday(closed: Str, tolled: List<Period> = []) -> (Int, Int) {
   request = Request { track: :simple, received: day("2026-03-07"), closed: day(closed), tolled }

@@ -2,10 +2,10 @@
 // proved to follow are in timeliness_rules.stet.
 import ./calendar { Calendar, Day, Period }
 import ./limits { Limits }
-import ./processing { Outcome, Request, Status, Track, are_outcomes_of }
+import ./processing { Outcome, Request, Status, Track, are_outcomes_of, is_processing_day }
 import ./request_log { RequestLog, requests_at }
 import ./timeliness_figures { Overdue, Tally, Timeliness }
-import ./timeliness_rules { Terms, is_in_row }
+import ./timeliness_rules { Terms, falls_overdue_on, is_in_backlog, is_in_row }
 
 const max_listed = 10
 
@@ -93,7 +93,7 @@ fn standing_of(
 
   request = log.rows[position].request
   limit = limits.for_track(request.track) + request.extension
-  proof processing.falls_overdue_between(request, year.first - 1, year.last, limit, calendar)
+  proof timeliness_rules.falls_overdue_between(request, year.first - 1, year.last, limit, calendar)
   began_overdue =
     request.received < year.first and request.days_through(year.first - 1, calendar) > limit
   Standing {
@@ -155,7 +155,7 @@ fn longest_overdue(standings: [Standing]) -> List<Standing> {
 
 fn overdue_of(log: RequestLog, standing: Standing, year: Period, calendar: Calendar) -> Overdue {
   proved require log.rows.get(standing.position) is some(own)
-    and own.request.is_in_backlog(year.last, standing.limit, calendar)
+    and is_in_backlog(own.request, year.last, standing.limit, calendar)
 
   row = log.rows[standing.position]
   Overdue {
@@ -164,9 +164,29 @@ fn overdue_of(log: RequestLog, standing: Standing, year: Period, calendar: Calen
     line: row.line,
     track: standing.track,
     received: standing.received,
-    since: row.request.day_past(standing.limit, year.last, calendar),
+    since: day_past(row.request, standing.limit, year.last, calendar),
     days_over: standing.days_over,
   }
+}
+
+// Returns the processing day that takes the request's count past `limit`, which has to have
+// happened by `end`. That may be thousands of years away, so this searches.
+fn day_past(request: Request, limit: Size, end: Day, calendar: Calendar) -> Day {
+  proved require request.received <= end and is_in_backlog(request, end, limit, calendar)
+  claim falls_overdue_on(request, result, limit, calendar)
+
+  // Nobody falls overdue on a weekend, on a holiday or while the clock is stopped.
+  claim request.received < result <= end and is_processing_day(calendar, request.tolled, result)
+
+  var within: Day = request.received, past: Day = end
+  while past - within > 1 {
+    invariant request.count_on(within, calendar) <= limit < request.count_on(past, calendar)
+
+    middle: Day = within + (past - within) / 2
+    if request.days_through(middle, calendar) > limit { past = middle } else { within = middle }
+  }
+
+  past
 }
 
 // What's counted of the standings is true of the requests that they came from.

@@ -1,10 +1,25 @@
-// What the figures on the time limit have to be, stated on the requests themselves. Only claims use
-// this module.
+// The rules on being overdue, and what the figures on the time limit have to be, stated on the
+// requests themselves. Only claims use this module.
 import ./calendar { Calendar, Period }
 import ./limits { Limits }
 import ./processing { Request, Track }
 import ./request_log { RequestLog, requests_at }
 import ./timeliness_figures { Overdue, Tally, Timeliness }
+
+// True if this is the processing day that takes the request's count past the limit.
+pub spec fn falls_overdue_on(request: Request, day: Int, limit: Int, calendar: Calendar) -> Bool {
+  request.count_on(day - 1, calendar) <= limit < request.count_on(day, calendar)
+}
+
+spec fn falls_overdue_in(request: Request, year: Period, limit: Int, calendar: Calendar) -> Bool {
+  any day in year.first..year.last + 1 { falls_overdue_on(request, day, limit, calendar) }
+}
+
+// True if the request is overdue and still pending when the day ends.
+pub spec fn is_in_backlog(request: Request, day: Int, limit: Int, calendar: Calendar) -> Bool {
+  request.count_on(day, calendar) > limit
+    and not (request.closed is some(closing) and closing <= day)
+}
 
 // All that a request is judged by.
 pub spec data Terms { limits: Limits, year: Period, calendar: Calendar }
@@ -31,15 +46,15 @@ pub spec fn Terms.closed_late(self, request: Request) -> Bool {
 }
 
 pub spec fn Terms.at_start(self, request: Request) -> Bool {
-  request.is_in_backlog(@year.first - 1, @limit_of(request), @calendar)
+  is_in_backlog(request, @year.first - 1, @limit_of(request), @calendar)
 }
 
 pub spec fn Terms.fell_overdue(self, request: Request) -> Bool {
-  request.falls_overdue_in(@year, @limit_of(request), @calendar)
+  falls_overdue_in(request, @year, @limit_of(request), @calendar)
 }
 
 pub spec fn Terms.at_end(self, request: Request) -> Bool {
-  request.is_in_backlog(@year.last, @limit_of(request), @calendar)
+  is_in_backlog(request, @year.last, @limit_of(request), @calendar)
 }
 
 pub spec fn is_in_row(request: Request, track: Track?) -> Bool {
@@ -61,7 +76,7 @@ pub spec fn Terms.is_entry_in(self, entry: Overdue, log: RequestLog) -> Bool {
     and entry.line == row.line
     and entry.track == row.request.track
     and entry.received == row.request.received
-    and row.request.falls_overdue_on(entry.since, @limit_of(row.request), @calendar)
+    and falls_overdue_on(row.request, entry.since, @limit_of(row.request), @calendar)
     and entry.days_over == @days_over(row.request)
 }
 
@@ -108,6 +123,34 @@ pub spec fn Terms.is_assessment_of(
     and @are_longest(assessed.longest, log, selected)
 }
 
+// Nothing undoes being overdue, so a request falls overdue once, and only a closing ends its stay
+// in the backlog.
+pub proof fn count_never_falls(request: Request, earlier: Int, later: Int, calendar: Calendar) {
+  require earlier <= later
+  decreases later - earlier
+  claim request.count_on(earlier, calendar) <= request.count_on(later, calendar)
+
+  if earlier < later { count_never_falls(request, earlier, later - 1, calendar) }
+}
+
+// So the counts at the two ends of a span tell whether a request fell overdue in it.
+pub proof fn falls_overdue_between(
+  request: Request,
+  start: Int,
+  end: Int,
+  limit: Int,
+  calendar: Calendar,
+) {
+  require start <= end
+  decreases end - start
+  claim (request.count_on(start, calendar) <= limit < request.count_on(end, calendar))
+    == any day in start + 1..end + 1 { falls_overdue_on(request, day, limit, calendar) }
+
+  if start < end {
+    falls_overdue_between(request, start, end - 1, limit, calendar)
+  }
+}
+
 // No request enters or leaves the backlog without being counted.
 pub proof fn backlog_adds_up(terms: Terms, tally: Tally, requests: [Request]) {
   require terms.is_tally_of(tally, requests)
@@ -119,7 +162,7 @@ pub proof fn backlog_adds_up(terms: Terms, tally: Tally, requests: [Request]) {
         - Int(terms.closed_late(request))
       == Int(terms.at_end(request))
   } by {
-    processing.falls_overdue_between(
+    falls_overdue_between(
       request,
       terms.year.first - 1,
       terms.year.last,
