@@ -50,7 +50,7 @@ fn load<T: Owned>(file: cli.File, parse: fn(Str) -> T fails Mistake) -> T {
 fn run(options: Options) {
   // What's printed is the report on what the three files' readers returned, for the options' year.
   claim if succeeds {
-    any report.build(log, filters, year, business_days, limits) returned annual {
+    any report.build(log, filters, year, office_calendar, limits) returned annual {
       io.printed() == layout.render(annual).bytes
         and year == calendar.year_ending(options.year, options.last_month)
         and limits == options.limit
@@ -59,7 +59,7 @@ fn run(options: Options) {
         }
         and any saved_filters.parse(_) returned parsed { identical(parsed, filters) }
         and any holidays.parse(_) returned listed {
-          business_days == Calendar.new(listed, options.next_business_day)
+          office_calendar == Calendar.new(listed, options.next_business_day)
         }
     }
   }
@@ -109,15 +109,15 @@ fn run(options: Options) {
   }
 
   year = calendar.year_ending(options.year, options.last_month)
-  days_off = load(options.holidays, holidays.parse)
+  listed_holidays = load(options.holidays, holidays.parse)
   filters = load(options.filters, saved_filters.parse)
   log = load(options.log, text => request_log.parse(text, options.extensions))
-  holidays.check_years(days_off, log.rows, year) catch mistake {
+  holidays.check_years(listed_holidays, log.rows, year) catch mistake {
     fail mistake_in(options.log, mistake)
   }
 
-  business_days = Calendar.new(days_off, defers_receipt: options.next_business_day)
-  annual = report.build(log, filters, year, business_days, options.limit) catch mistake {
+  office_calendar = Calendar.new(listed_holidays, defers_receipt: options.next_business_day)
+  annual = report.build(log, filters, year, office_calendar, options.limit) catch mistake {
     fail mistake_in(options.filters, mistake)
   }
 

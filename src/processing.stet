@@ -130,29 +130,29 @@ pub fn Request.days_through(self, day: Day, calendar: Calendar) -> Int {
   processing_days(calendar, @tolled, calendar.receipt_by(@received, day), day)
 }
 
-// Counts the business days after `received`, through `end`, that no period tolls. It adds up the
-// gaps between the periods, so those that overlap need no merging.
-fn processing_days(calendar: Calendar, tolled: [Period], received: Day, end: Day) -> Int {
-  require received <= end
-  claim result == days_taken(calendar, tolled, received, end)
+// Counts the business days after the day of receipt, through `end`, that no period tolls. It adds
+// up the gaps between the periods, so those that overlap need no merging.
+fn processing_days(calendar: Calendar, tolled: [Period], receipt: Day, end: Day) -> Int {
+  require receipt <= end
+  claim result == days_taken(calendar, tolled, receipt, end)
 
   // Whatever is tolled, a request never takes less than no time, or more than has gone by.
-  claim 0 <= result <= end - received
+  claim 0 <= result <= end - receipt
 
   periods = tolled.sorted_by(period => period.first)
-  var days = 0, done_through: Day = received
+  var days = 0, done_through: Day = receipt
   for at, period in periods {
-    invariant days == days_taken(calendar, tolled, received, done_through)
+    invariant days == days_taken(calendar, tolled, receipt, done_through)
     invariant every earlier in periods[..at] { min(earlier.last, end) <= done_through }
 
     gap_end: Day = max(done_through, min(period.first - 1, end))
     toll_end: Day = max(gap_end, min(period.last, end))
-    proof gap_then_toll(calendar, tolled, received, done_through, gap_end, toll_end)
+    proof gap_then_toll(calendar, tolled, receipt, done_through, gap_end, toll_end)
     days += calendar.business_days(done_through, gap_end)
     done_through = toll_end
   }
 
-  proof gap_then_toll(calendar, tolled, received, done_through, end, end)
+  proof gap_then_toll(calendar, tolled, receipt, done_through, end, end)
   days + calendar.business_days(done_through, end)
 }
 
@@ -160,23 +160,23 @@ fn processing_days(calendar: Calendar, tolled: [Period], received: Day, end: Day
 proof fn gap_then_toll(
   calendar: Calendar,
   tolled: [Period],
-  received: Int,
+  receipt: Int,
   start: Int,
   gap_end: Int,
   toll_end: Int,
 ) {
-  require received <= start <= gap_end <= toll_end
+  require receipt <= start <= gap_end <= toll_end
   require start == gap_end
     or every period in tolled { period.last <= start or period.first > gap_end }
   require gap_end == toll_end
     or any period in tolled { period.first <= gap_end + 1 and toll_end <= period.last }
   decreases toll_end - start
-  claim days_taken(calendar, tolled, received, toll_end)
-    == days_taken(calendar, tolled, received, start)
+  claim days_taken(calendar, tolled, receipt, toll_end)
+    == days_taken(calendar, tolled, receipt, start)
       + range_list(start + 1, gap_end + 1).count(day => calendar.is_business_day(day))
 
   if start < toll_end {
-    gap_then_toll(calendar, tolled, received, start, min(gap_end, toll_end - 1), toll_end - 1)
+    gap_then_toll(calendar, tolled, receipt, start, min(gap_end, toll_end - 1), toll_end - 1)
   }
 }
 
