@@ -4,8 +4,6 @@ import ./calendar { Day, Period, end_of_time }
 import ./input { Mistake, parse_day, trim }
 import ./processing { Extension, Request, Track }
 
-const required_columns = ["received", "closed", "track", "tolled"]
-
 // A row keeps all of its cells, trimmed, since a filter may ask about any column.
 pub data Row { line: Int, cells: List<Text>, request: Request }
 
@@ -125,8 +123,7 @@ fn read_rows(text: Str, extensions: Str?) -> RequestLog {
 
   var reader = csv.named_reader(text, ',')
   reader.rename_columns(name => trim(name))
-  for column in required_columns { check_for_column(reader, column) }
-  if extensions is some(column) { check_for_column(reader, column) }
+  positions = Positions.in_header(reader.names, extensions, reader.line)
 
   var rows = List<Row>()
   while reader.next() {
@@ -134,58 +131,109 @@ fn read_rows(text: Str, extensions: Str?) -> RequestLog {
       == record_count(csv.without_bom(text, true))
 
     cells: List<Text> = reader.row.map(cell => copy trim(cell))
-    rows.push(Row { line: reader.line, cells, request: parse_request(reader, extensions) })
+    request = parse_request(cells, positions, reader.line)
+    rows.push(Row { line: reader.line, cells, request })
   }
 
   RequestLog { columns: reader.names, rows }
 }
 
-// A header may have several cells that are blank, so those aren't names.
-fn check_for_column(reader: csv.Reader, column: Str) {
-  if column.is_empty() or not reader.names.has(column) {
-    fail Mistake { line: reader.line, message: "there's no column named \"{column}\"" }
+// Where a row has the cells that make its request. The column of extensions comes with its name.
+type Positions { received: Size, closed: Size, track: Size, tolled: Size, extension: (Text, Size)? }
+
+fn Positions.in_header(header: [Text], extensions: Str?, line: Int) -> Positions {
+  Positions {
+    received: position_of("received", header, line),
+    closed: position_of("closed", header, line),
+    track: position_of("track", header, line),
+    tolled: position_of("tolled", header, line),
+    extension: extensions.map(column => (copy column, position_of(column, header, line))),
   }
 }
 
-fn required_cell(reader: csv.Reader, column: Str) -> Str {
-  trim(reader.get(column) else panic("the header has every required column"))
+// A header may have several cells that are blank, so those aren't names.
+fn position_of(column: Str, header: [Text], line: Int) -> Size {
+  if not column.is_empty() and header.find(column) is some(at) { return at }
+  fail Mistake { line, message: "there's no column named \"{column}\"" }
 }
 
-fn parse_request(reader: csv.Reader, extensions: Str?) -> Request {
+// The cells are already trimmed.
+fn parse_request(cells: [Text], positions: Positions, line: Int) -> Request {
   claim if succeeds { result.was_open_in_each_toll() }
 
-  line = reader.line
-  received = parse_day(required_cell(reader, "received"), "received", line)
-  closed_cell = required_cell(reader, "closed")
-  closed = if closed_cell.is_empty() { none } else { parse_day(closed_cell, "closed", line) }
-  if closed is some(day) and day < received {
+  received = parse_day(cells[positions.received], "received", line)
+  closed = parse_closing(cells[positions.closed], received, line)
+  track = parse_track(cells[positions.track], line)
+  tolled = parse_tolls(cells[positions.tolled], received, closed, line)
+  extension = positions.extension.map(((column, at)) => parse_extension(cells[at], column, line))
+  Request { track, received, closed, tolled, extension: extension else 0 }
+}
+
+// Returns none if the request is still open.
+fn parse_closing(cell: Str, received: Day, line: Int) -> Day? {
+  claim if succeeds { (result else received) >= received }
+
+  if cell.is_empty() { return none }
+  closed = parse_day(cell, "closed", line)
+  if closed < received {
     fail Mistake { line, message: "the request is closed before it's received" }
   }
 
-  track_cell = required_cell(reader, "track")
-  track = Track.from_name(track_cell) else fail Mistake {
+  closed
+}
+
+fn parse_track(cell: Str, line: Int) -> Track {
+  Track.from_name(cell) else fail Mistake {
     line,
-    message: "track is \"{track_cell}\", which isn't simple, complex or expedited",
+    message: "track is \"{cell}\", which isn't simple, complex or expedited",
+  }
+}
+
+fn parse_tolls(cell: Str, received: Day, closed: Day?, line: Int) -> List<Period> {
+  claim if succeeds {
+    every period in result {
+      received <= period.last and period.first <= (closed else period.first)
+    }
   }
 
   var tolled = List<Period>()
-  for part in required_cell(reader, "tolled").split(';') {
+  for part in cell.split(';') {
     text = trim(part)
-    if text.is_empty() { continue }
-    period = parse_toll(text, line)
-    if period.last < received {
-      fail Mistake { line, message: "the tolled period {text} ends before the request is received" }
-    }
-
-    if closed is some(day) and period.first > day {
-      fail Mistake { line, message: "the tolled period {text} starts after the request is closed" }
-    }
-
-    tolled.push(period)
+    if not text.is_empty() { tolled.push(parse_toll(text, received, closed, line)) }
   }
 
-  extension = extensions.map(column => parse_extension(required_cell(reader, column), column, line))
-  Request { track, received, closed, tolled, extension: extension else 0 }
+  tolled
+}
+
+// Reads FIRST..LAST, or FIRST.. if the clock is still stopped.
+fn parse_toll(text: Str, received: Day, closed: Day?, line: Int) -> Period {
+  claim if succeeds {
+    received <= result.last and result.first <= (closed else result.first)
+  }
+
+  (start, some(end)) = text.cut_text("..") else fail Mistake {
+    line,
+    message: "a tolled period is \"{text}\", which isn't FIRST..LAST or FIRST..",
+  }
+
+  first = parse_day(trim(start), "a tolled period's first day", line)
+  last = if end.is_empty() {
+    end_of_time
+  } else {
+    parse_day(trim(end), "a tolled period's last day", line)
+  }
+
+  problem = if last < first {
+    "ends before it starts"
+  } else if last < received {
+    "ends before the request is received"
+  } else if closed is some(day) and first > day {
+    "starts after the request is closed"
+  } else {
+    return Period { first, last }
+  }
+
+  fail Mistake { line, message: "the tolled period {text} {problem}" }
 }
 
 fn parse_extension(cell: Str, column: Str, line: Int) -> Extension {
@@ -198,21 +246,4 @@ fn parse_extension(cell: Str, column: Str, line: Int) -> Extension {
     line,
     message: "{column} is \"{cell}\", which isn't a number of days from 0 to 9999",
   }
-}
-
-// Reads FIRST..LAST, or FIRST.. if the clock is still stopped.
-fn parse_toll(text: Str, line: Int) -> Period {
-  (start, some(end)) = text.cut_text("..") else fail Mistake {
-    line,
-    message: "a tolled period is \"{text}\", which isn't FIRST..LAST or FIRST..",
-  }
-
-  first = parse_day(trim(start), "a tolled period's first day", line)
-  if end.is_empty() { return Period { first, last: end_of_time } }
-  last = parse_day(trim(end), "a tolled period's last day", line)
-  if last < first {
-    fail Mistake { line, message: "the tolled period {text} ends before it starts" }
-  }
-
-  Period { first, last }
 }
