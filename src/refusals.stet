@@ -1,16 +1,15 @@
 // Which conditions are refused, and what their writer is told.
 //
 // Only the first mistake is reported. `check_names_a_column` goes over the whole condition first,
-// and then each part goes through `check_part` just before its columns are read. Two refusals are
-// raised elsewhere: bad syntax when the condition is parsed, and a cell of the wrong kind when its
-// column is read.
+// and then each part goes through `check_part` just before its columns are read. Two refusals come
+// from elsewhere: bad syntax from condition_parser.stet, and a cell of the wrong kind from
+// columns.stet.
 import filters { Comparison, Filter, Name, Value }
 import ./input { trim }
 import ./kinds { Kind, is_date_column, kind_of, read_cell, required_kind }
 import ./processing { Track }
 
-// Why a condition can't be used: it can't be parsed, can't mean what it says or doesn't suit the
-// log.
+// Why a condition can't be parsed, can't mean what it says, or doesn't suit the log.
 pub data Refusal { message: Text }
 
 // Refuses a comparison that has quoted text or null, and no column. In `"Case Type" = 'appeal'`
