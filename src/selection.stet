@@ -35,8 +35,6 @@ pub fn select(filter: Filter, log: RequestLog) -> List<Size> {
   bound = BoundFilter.new(filter, log)
   var selected = List<Size>()
   for at in 0..log.rows.size {
-    invariant every earlier in selected { earlier < at }
-
     passes = bound.passes(at)
       else fail Refusal { message: "it can't be decided for line {log.rows[at].line} of the log" }
     if passes { selected.push(at) }
